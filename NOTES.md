@@ -1,0 +1,28 @@
+# Notes
+
+## Open questions
+The spec is silent on these. Each says what the program does until the owner decides.
+
+1. **How is a match known to be played?** The spec has nobody enter results, so a fixture counts as
+   played on its date unless it's postponed.
+2. **When in the day is a report true?** Before kickoff. That day's amnesties, transfers and
+   rescissions have taken effect. Its matches and their cards count from the next day.
+3. **What is rescinded?** Games of one ban, all that are owed or a given number. Games already
+   served stay served, and cautions stay counted. A card that was never shown is deleted instead.
+4. **Which fixture is the return, when a ban skips some competitions?** The first after the last one
+   that the player misses. The matches that they can play in between are shown too.
+5. **What if a suspended player gets a card?** The season is refused, since a rule, a postponement
+   or a rescission must be missing, and any report would be a guess.
+6. **Can a player be with a club and a national team at once?** No, with one team at a time.
+
+## Rules that must always hold
+1. Games imposed always equal games served, rescinded and still owed.
+2. A postponed match serves no ban.
+3. One match serves at most one game of a player's suspensions, the oldest ban that reaches it.
+4. A player misses a match exactly when their team of that day plays it, and they owe a game of an
+   earlier ban that reaches its competition.
+5. An amnesty clears accumulated cautions but leaves existing bans alone.
+6. A player is "one booking away" exactly when a yellow card in their next match of that
+   competition would ban them.
+7. With no more cards, rescissions or changes to the calendar, a player misses just the matches that
+   were forecast, and is back for the one that was named.
