@@ -1,0 +1,122 @@
+// One player's disciplinary record: their queue of bans, and the matches that served them.
+
+import ./fixtures { Fixture }
+
+pub type Games = Int where it >= 1
+pub type Count = Int where it >= 0
+
+pub table Cause | label: Str {
+  cautions      | "yellows"
+  second_yellow | "second yellow"
+  red           | "red"
+}
+
+pub type Ban {
+  pub readonly cause: Cause,
+  pub readonly earned_in: Fixture,
+  pub readonly reach: List<Text>,  // the competitions whose matches it's served in
+  pub readonly imposed: Games,
+  pub readonly served: Count = 0,
+  pub readonly rescinded: Count = 0,
+  pub readonly owed: Count,
+}
+  claim @imposed == @served + @rescinded + @owed
+
+// Whether this ban keeps the player out of a match of their team.
+pub fn Ban.bars(self, fixture: Fixture) -> Bool {
+  @owed > 0
+    and not fixture.is_postponed
+    and @reach.has(fixture.competition)
+    and @earned_in.date < fixture.date
+}
+
+// A match that the player sat out, and the position of the ban that it served.
+pub data Absence { fixture: Fixture, ban: Size }
+
+pub type Record {
+  pub readonly bans: List<Ban> = [],  // oldest first, including those that are over
+  pub readonly absences: List<Absence> = [],
+}
+  // Each game that's counted as served is a match that the player sat out.
+  claim every position, ban in @bans {
+    ban.served == @absences.count(absence => absence.ban == position)
+  }
+
+  // A postponed match serves no ban.
+  claim every absence in @absences { not absence.fixture.is_postponed }
+
+  // A ban is only served within its reach, and after the match that earned it.
+  claim every absence in @absences {
+    absence.ban < @bans.size
+      and @bans[absence.ban].reach.has(absence.fixture.competition)
+      and @bans[absence.ban].earned_in.date < absence.fixture.date
+  }
+
+  // No two games are served on one day, so one match serves at most one.
+  claim every later in 0..@absences.size {
+    every earlier in 0..later {
+      @absences[earlier].fixture.date < @absences[later].fixture.date
+    }
+  }
+
+// Puts a ban at the back of the queue.
+pub fn Record.impose(edit self, cause: Cause, earned_in: Fixture, games: Games, reach: [Text]) {
+  claim @bans == old @bans + [Ban { cause, earned_in, reach, imposed: games, owed: games }]
+  claim identical(self, Record { ..old self, bans: @bans })
+
+  @bans.push(Ban { cause, earned_in, reach, imposed: games, owed: games })
+}
+
+// Takes the team's next match. If a ban keeps the player out of it, this serves one game of the
+// oldest such ban, and returns true.
+pub fn Record.serve(edit self, fixture: Fixture) -> Bool {
+  require fixture.is_postponed or @absences.all(absence => absence.fixture.date < fixture.date)
+
+  claim result == (old @bans).any(ban => {
+    ban.owed > 0
+      and not fixture.is_postponed
+      and ban.reach.has(fixture.competition)
+      and ban.earned_in.date < fixture.date
+  })
+
+  claim if not result { identical(self, old self) }
+  claim if (old @bans).find_where(ban => ban.bars(fixture)) is some(oldest) {
+    @absences == old @absences + [Absence { fixture, ban: oldest }]
+  }
+
+  // Nothing is let off but that one game.
+  claim @bans.size == (old @bans).size
+  claim every position, ban in old @bans {
+    @bans[position] == Ban { ..ban, served: @bans[position].served, owed: @bans[position].owed }
+  }
+
+  claim @bans.sum(ban => ban.owed) == (old @bans).sum(ban => ban.owed) - if result { 1 } else { 0 }
+
+  oldest = @bans.find_where(ban => ban.bars(fixture)) else return false
+  edit ban = @bans[oldest]
+  ban.served += 1
+  ban.owed -= 1
+  @absences.push(Absence { fixture, ban: oldest })
+  true
+}
+
+// Takes up to `games` off what's owed of a ban, or all of it if that's none.
+pub fn Record.rescind(edit self, position: Size, games: Games?) {
+  require position < @bans.size
+
+  spec before = old @bans[position]
+  spec lifted = if games is some(asked) and asked < before.owed { asked } else { before.owed }
+  claim @bans.size == (old @bans).size
+  claim @bans[position]
+    == Ban { ..before, rescinded: before.rescinded + lifted, owed: before.owed - lifted }
+
+  // Winning an appeal never lengthens a ban, touches another, or undoes a game that was served.
+  claim @bans[position].owed <= before.owed
+  claim every other, ban in old @bans { other == position or @bans[other] == ban }
+  claim identical(self, Record { ..old self, bans: @bans })
+
+  edit ban = @bans[position]
+  taken = min(games else ban.owed, ban.owed)
+  ban.rescinded += taken
+  ban.owed -= taken
+}
