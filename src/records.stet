@@ -1,15 +1,11 @@
-// One player's disciplinary record: their queue of bans, and the matches that served them.
+// One player's disciplinary record: their cautions, their queue of bans, and the matches that
+// served those.
 
+import time { Date }
+import ./competitions { Cause, Competition, Games }
 import ./fixtures { Fixture }
 
-pub type Games = Int where it >= 1
 pub type Count = Int where it >= 0
-
-pub table Cause | label: Str {
-  cautions      | "yellows"
-  second_yellow | "second yellow"
-  red           | "red"
-}
 
 pub type Ban {
   pub readonly cause: Cause,
@@ -36,6 +32,7 @@ pub data Absence { fixture: Fixture, ban: Size }
 pub type Record {
   pub readonly bans: List<Ban> = [],  // oldest first, including those that are over
   pub readonly absences: List<Absence> = [],
+  cautions: Map<Text, Count> = Map(),  // by competition, since its last amnesty
 }
   // Each game that's counted as served is a match that the player sat out.
   claim every position, ban in @bans {
@@ -59,6 +56,47 @@ pub type Record {
     }
   }
 
+// How many cautions the player has accumulated in a competition.
+pub fn Record.cautions_in(self, competition: Str) -> Count { @cautions.get(competition) else 0 }
+
+// The ban that one more caution would earn on that day, if any.
+pub fn Record.ban_for_next_caution(self, competition: Competition, day: Date) -> Games? {
+  competition.ban_for_caution(@cautions_in(competition.name) + 1, day)
+}
+
+// Counts a yellow card, and imposes a ban if that reaches a threshold.
+pub fn Record.caution(edit self, competition: Competition, fixture: Fixture) {
+  claim every name: Text {
+    @cautions_in(name)
+      == (old self).cautions_in(name) + if name == competition.name { 1 } else { 0 }
+  }
+
+  // A warning is never a false alarm, and no such ban comes without one.
+  claim match (old self).ban_for_next_caution(competition, fixture.date) {
+    some(games) => @bans.size == (old @bans).size + 1 and @bans[(old @bans).size].owed == games
+    none => @bans.size == (old @bans).size
+  }
+
+  claim @bans[..(old @bans).size] == old @bans and @absences == old @absences
+
+  if @ban_for_next_caution(competition, fixture.date) is some(games) {
+    @impose(:cautions, fixture, games, competition.reach_of(:cautions))
+  }
+
+  @cautions[competition.name] = @cautions_in(competition.name) + 1
+}
+
+// Clears the cautions of one competition.
+pub fn Record.grant_amnesty(edit self, competition: Str) {
+  claim every name: Text {
+    @cautions_in(name) == if name == competition { 0 } else { (old self).cautions_in(name) }
+  }
+
+  claim @bans == old @bans and @absences == old @absences
+
+  @cautions[competition] = 0
+}
+
 // Puts a ban at the back of the queue.
 pub fn Record.impose(edit self, cause: Cause, earned_in: Fixture, games: Games, reach: [Text]) {
   claim @bans == old @bans + [Ban { cause, earned_in, reach, imposed: games, owed: games }]
@@ -80,6 +118,7 @@ pub fn Record.serve(edit self, fixture: Fixture) -> Bool {
   })
 
   claim if not result { identical(self, old self) }
+  claim identical(@cautions, old @cautions)
   claim if (old @bans).find_where(ban => ban.bars(fixture)) is some(oldest) {
     @absences == old @absences + [Absence { fixture, ban: oldest }]
   }

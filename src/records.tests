@@ -1,3 +1,4 @@
+import ./competitions { Threshold }
 import ./helpers { fixture_on }
 
 fn Record.owed(self) -> List<Int> { @bans.map(ban => Int(ban.owed)) }
@@ -37,4 +38,28 @@ test "only games that are still owed can be rescinded" {
   expect record.bans[0] is Ban { imposed: 4, served: 1, rescinded: 1, owed: 2, .. }
   record.rescind(0, each(none, 2, 9))
   expect record.bans[0] is Ban { imposed: 4, served: 1, rescinded: 3, owed: 0, .. }
+}
+
+fn banning_at_two(name: Str) -> Competition {
+  Competition { name, thresholds: [Threshold { cautions: 2, games: 1 }] }
+}
+
+test "cautions add up to a ban within each competition" {
+  var record = Record {}
+  record.caution(banning_at_two("League"), fixture_on(1))
+  record.caution(banning_at_two("Cup"), fixture_on(2, "Cup"))
+  expect record.bans.is_empty()
+  record.caution(banning_at_two("League"), fixture_on(3))
+  expect record.bans.size == 1 and record.bans[0].reach == ["League"]
+  expect record.cautions_in("League") == 2 and record.cautions_in("Cup") == 1
+}
+
+test "an amnesty clears one competition's cautions, and leaves its bans" {
+  var record = Record {}
+  record.caution(banning_at_two("Cup"), fixture_on(1, "Cup"))
+  record.caution(banning_at_two("League"), fixture_on(2))
+  record.caution(banning_at_two("League"), fixture_on(3))
+  record.grant_amnesty("League")
+  expect record.cautions_in("League") == 0 and record.cautions_in("Cup") == 1
+  expect record.serve(fixture_on(4))
 }

@@ -1,0 +1,68 @@
+// A competition's rules: which cards earn a ban, how long it is, and where it's served.
+
+import time { Date }
+
+pub type Games = Int where it >= 1
+pub type Cautions = Int where it >= 1
+
+pub table Cause | label: Str {
+  cautions      | "yellows"
+  second_yellow | "second yellow"
+  red           | "red"
+}
+
+// A number of cautions that earns a ban.
+pub data Threshold {
+  cautions: Cautions,
+  games: Games,
+  repeat: Cautions? = none,  // earned again after each further run of this many
+  until: Date? = none,       // the last day on which it can be reached
+}
+
+// Whether a player reaches this threshold by getting their nth caution on that day.
+pub fn Threshold.is_reached(self, nth: Cautions, day: Date) -> Bool {
+  if nth < @cautions or (@until is some(last) and day > last) { return false }
+  nth == @cautions or (@repeat is some(run) and (nth - @cautions) % run == 0)
+}
+
+// Bans with this cause are also served in that other competition.
+pub data Reach { cause: Cause, competition: Text }
+
+pub data Competition {
+  name: Text,
+  thresholds: List<Threshold> = [],
+  amnesties: List<Date> = [],
+  second_yellow_games: Games = 1,
+  red_games: Games = 1,
+  reaches: List<Reach> = [],
+}
+
+// The ban for a player's nth caution, if it earns one. Where thresholds coincide, as "every 5" and
+// "10" do, it's the longest of theirs.
+pub fn Competition.ban_for_caution(self, nth: Cautions, day: Date) -> Games? {
+  claim (result is not none) == @thresholds.any(threshold => threshold.is_reached(nth, day))
+  claim if result is some(games) {
+    @thresholds.any(threshold => threshold.is_reached(nth, day) and threshold.games == games)
+      and @thresholds.all(
+        threshold => not threshold.is_reached(nth, day) or threshold.games <= games
+      )
+  }
+
+  // Nobody is banned short of a threshold, or after its last day.
+  claim if result is not none {
+    @thresholds.any(threshold => threshold.cautions <= nth and day <= (threshold.until else day))
+  }
+
+  reached = @thresholds.filter(threshold => threshold.is_reached(nth, day))
+  reached.max_by(threshold => threshold.games)?.games
+}
+
+// The competitions in which a ban is served, beginning with this one.
+pub fn Competition.reach_of(self, cause: Cause) -> List<Text> {
+  var names: List<Text> = [@name]
+  for reach in @reaches {
+    if reach.cause == cause { names.push_unique(reach.competition) }
+  }
+
+  names
+}
