@@ -12,3 +12,5 @@ pub data Fixture {
   // Whether it was called off, and has no new date yet. If so, `date` is when it was to be played.
   is_postponed: Bool = false,
 }
+
+pub fn Fixture.involves(self, team: Str) -> Bool { @home == team or @away == team }

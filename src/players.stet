@@ -40,6 +40,13 @@ pub data Player {
   rescissions: List<Rescission> = [],
 }
 
+// Every team that the player is ever with.
+pub fn Player.teams(self) -> Set<Text> {
+  var teams = Set.of(@transfers.map(transfer => transfer.team))
+  teams.add(@first_team)
+  teams
+}
+
 // A transfer takes effect at the start of its day.
 pub fn Player.team_on(self, day: Date) -> Text {
   claim if @transfers.all(transfer => day < transfer.date) {

@@ -56,6 +56,8 @@ pub type Record {
     }
   }
 
+pub fn Record.new() -> Record { Record {} }
+
 // How many cautions the player has accumulated in a competition.
 pub fn Record.cautions_in(self, competition: Str) -> Count { @cautions.get(competition) else 0 }
 

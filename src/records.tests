@@ -4,7 +4,7 @@ import ./helpers { fixture_on }
 fn Record.owed(self) -> List<Int> { @bans.map(ban => Int(ban.owed)) }
 
 test "a ban is served in the next matches that it reaches" {
-  var record = Record {}
+  var record = Record()
   record.impose(:red, fixture_on(1), 2, ["League", "Cup"])
   expect not record.serve(fixture_on(1))
   expect not record.serve(fixture_on(2, "Europe"))
@@ -15,14 +15,14 @@ test "a ban is served in the next matches that it reaches" {
 }
 
 test "a postponed match serves no ban" {
-  var record = Record {}
+  var record = Record()
   record.impose(:red, fixture_on(1), 1, ["League"])
   expect not record.serve(Fixture { ..fixture_on(2), is_postponed: true })
   expect record.owed() == [1]
 }
 
 test "a match serves one game, of the oldest ban that reaches it" {
-  var record = Record {}
+  var record = Record()
   record.impose(:cautions, fixture_on(1), 1, ["League"])
   record.impose(:red, fixture_on(1), 2, ["League", "Cup"])
   expect record.serve(fixture_on(2, "Cup")) and record.owed() == [1, 1]
@@ -31,7 +31,7 @@ test "a match serves one game, of the oldest ban that reaches it" {
 }
 
 test "only games that are still owed can be rescinded" {
-  var record = Record {}
+  var record = Record()
   record.impose(:red, fixture_on(1), 4, ["League"])
   expect record.serve(fixture_on(2))
   record.rescind(0, 1)
@@ -45,7 +45,7 @@ fn banning_at_two(name: Str) -> Competition {
 }
 
 test "cautions add up to a ban within each competition" {
-  var record = Record {}
+  var record = Record()
   record.caution(banning_at_two("League"), fixture_on(1))
   record.caution(banning_at_two("Cup"), fixture_on(2, "Cup"))
   expect record.bans.is_empty()
@@ -55,7 +55,7 @@ test "cautions add up to a ban within each competition" {
 }
 
 test "an amnesty clears one competition's cautions, and leaves its bans" {
-  var record = Record {}
+  var record = Record()
   record.caution(banning_at_two("Cup"), fixture_on(1, "Cup"))
   record.caution(banning_at_two("League"), fixture_on(2))
   record.caution(banning_at_two("League"), fixture_on(3))

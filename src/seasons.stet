@@ -57,6 +57,7 @@ fn find<T>(named: Map<Text, T>, kind: Kind, name: Str) -> edit T fails Refusal {
 
 pub fn Season.team(self, name: Str) -> Str { find(@teams, :team, name) }
 pub fn Season.player(self, name: Str) -> read Player { find(@players, :player, name) }
+pub fn Season.fixture(self, id: Str) -> read Fixture { find(@fixtures, :fixture, id) }
 
 // Adds a competition with no thresholds, in which a sending-off costs one of its own games.
 pub fn Season.add_competition(edit self, name: Str) {
@@ -121,7 +122,7 @@ pub fn Season.postpone(edit self, id: Str, new_date: Date? = none) {
 
 // A second yellow stands for both yellows, so the first needn't be added.
 pub fn Season.add_card(edit self, fixture: Str, player: Str, card: Card) {
-  id = find(@fixtures, :fixture, fixture).id
+  id = @fixture(fixture).id
   edit booked = find(edit @players, :player, player)
   booking = (booked.bookings.get(id) else Booking {}).adding(card) else {
     if card is :yellow { fail Refusal.repeated_yellow(booked.name) }
@@ -152,6 +153,6 @@ pub fn Season.add_rescission(
   cause: Cause,
   games: Games? = none,
 ) {
-  rescission = Rescission { date, fixture: find(@fixtures, :fixture, fixture).id, cause, games }
+  rescission = Rescission { date, fixture: @fixture(fixture).id, cause, games }
   find(edit @players, :player, player).rescissions.push(rescission)
 }
