@@ -1,12 +1,13 @@
 // Where each player stands before kickoff on a given day.
 
 import time { Date }
+import ./forecasts { Forecast }
 import ./players { Player }
 import ./records { Record }
 import ./seasons { Season }
 import ./timelines { Calendar }
 
-pub data Status { player: Text, team: Text, record: Record }
+pub data Status { player: Text, team: Text, record: Record, forecast: Forecast }
 
 // Returns a status for each player, in the order that they were added. It fails with a
 // `timelines.Conflict` if the season contradicts itself, even after that day.
@@ -25,5 +26,6 @@ fn status_of(calendar: Calendar, player: Player, day: Date) -> Status {
   var later = copy record
   calendar.replay(player, events[past..], edit later)
 
-  Status { player: player.name, team: player.team_on(day), record }
+  forecast = forecasts.forecast(calendar, player, record, events[past..], day)
+  Status { player: player.name, team: player.team_on(day), record, forecast }
 }

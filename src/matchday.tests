@@ -1,19 +1,11 @@
 import ./competitions { Cause, Threshold }
-import ./helpers { january, small_season }
+import ./helpers { january, small_season, with_red_card }
 
 fn ana(season: Season, day: Int) -> Status { statuses(season, january(day))[0] }
 
 // The fixtures that Ana has sat out by the end of the month.
 fn sat_out(season: Season) -> List<Text> {
   ana(season, 31).record.absences.map(absence => absence.fixture.id)
-}
-
-// Ana is sent off on January 2, for two games.
-fn with_red_card() -> Season {
-  var season = small_season()
-  season.set_sending_off("League", :red, 2)
-  season.add_card("L2", "Ana", :red)
-  season
 }
 
 test "a card counts from the day after its match" {
