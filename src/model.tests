@@ -9,13 +9,14 @@ import ./seasons { Season }
 type Contest = league | cup
 type Club = rovers | city | town
 type Few = Int where 1 <= it <= 3
+type EarlyDay = Int where 0 <= it <= 24
 type Cards = clean | yellow | two_yellows | red | yellow_and_red
 type Timing = as_planned | rescheduled | called_off
 
 data Rules {
   limit: Few,
   repeats: Bool,
-  last_day: Few?,  // in weeks
+  last_day: EarlyDay?,
   caution_games: Few,
   second_yellow_games: Few,
   red_games: Few,
@@ -72,7 +73,7 @@ fn State.wake(edit self, number: Int, day: Day) {
 fn State.add_yellow(edit self, number: Int, contest: Contest, rules: Rules) {
   @yellows.push(contest)
   total = @yellows.count(yellow => yellow == contest)
-  is_in_time = if rules.last_day is some(weeks) { number <= 7 * weeks } else { true }
+  is_in_time = number <= (rules.last_day else number)
   if is_in_time and (total == rules.limit or (rules.repeats and total % rules.limit == 0)) {
     @sentence(number, :cautions, contest, rules.caution_games)
   }
@@ -130,7 +131,7 @@ fn enter_rules(edit season: Season, contest: Contest, rules: Rules) {
     cautions: rules.limit,
     games: rules.caution_games,
     repeat: if rules.repeats { rules.limit } else { none },
-    until: rules.last_day.map(weeks => date_of(7 * weeks)),
+    until: rules.last_day.map(last => date_of(last)),
   })
 
   season.set_sending_off(contest.name, :second_yellow, rules.second_yellow_games)
