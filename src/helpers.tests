@@ -33,7 +33,7 @@ pub fn small_season() -> Season {
 // Ana is sent off on January 2, for two games.
 pub fn with_red_card() -> Season {
   var season = small_season()
-  season.set_sending_off("League", :red, 2)
+  season.set_dismissal("League", :red, 2)
   season.add_card("L2", "Ana", :red)
   season
 }

@@ -134,8 +134,8 @@ fn enter_rules(edit season: Season, contest: Contest, rules: Rules) {
     until: rules.last_day.map(last => date_of(last)),
   })
 
-  season.set_sending_off(contest.name, :second_yellow, rules.second_yellow_games)
-  season.set_sending_off(contest.name, :red, rules.red_games)
+  season.set_dismissal(contest.name, :second_yellow, rules.second_yellow_games)
+  season.set_dismissal(contest.name, :red, rules.red_games)
   for cause in rules.wide_causes {
     for other in Contest.all { season.add_reach(contest.name, cause, other.name) }
   }

@@ -9,7 +9,10 @@ pub table Card  | label: Str {
   red           | "red"
 }
 
-pub type Dismissal = second_yellow | red
+pub table Dismissal | label: Str {
+  second_yellow     | "second yellow"
+  red               | "red"
+}
 
 // A player's cards in one match.
 pub data Booking { has_yellow: Bool = false, dismissal: Dismissal? = none }

@@ -69,7 +69,7 @@ pub fn Season.add_threshold(edit self, competition: Str, threshold: Threshold) {
   find(edit @competitions, :competition, competition).thresholds.push(threshold)
 }
 
-pub fn Season.set_sending_off(edit self, competition: Str, dismissal: Dismissal, games: Games) {
+pub fn Season.set_dismissal(edit self, competition: Str, dismissal: Dismissal, games: Games) {
   edit rules = find(edit @competitions, :competition, competition)
   match dismissal {
     :second_yellow => rules.second_yellow_games = games
