@@ -1,0 +1,79 @@
+// These tests run the real main on a simulated machine.
+
+import server/scenarios { CommandResult, run_command }
+
+const example: [u8] = embed "../examples/season.txt"
+
+fn with_example(scene: fn()) {
+  files: [(Str, [u8])] = [("season", example), ("latin1", [u8(0xe9)])]
+  scenarios.run(main, autostart: false, files: files, scene)
+}
+
+fn printing(lines: Str) -> CommandResult { CommandResult { stdout: "{lines}\n" } }
+
+fn refusing(exit_code: u8, message: Str) -> CommandResult {
+  CommandResult { exit_code, stderr: "who-misses: {message}\n" }
+}
+
+test "the example's team news" with scenarios {
+  expected = """
+    Saturday 9 January 2027
+
+    Out today
+      Ana Ruiz (Rovers)
+        red in Rovers v City (League, Sat 2 Jan 2027): 2 of 3 games to serve
+        misses    Sat 9 Jan 2027   League  City v Rovers
+        can play  Wed 13 Jan 2027  Europe  Atlético v Rovers
+        misses    Sat 16 Jan 2027  Cup     Rovers v City
+        returns   Sat 23 Jan 2027  League  Town v Rovers
+
+    Suspended for later matches
+      Cleo Park (Town)
+        yellows in Town v Rovers (League, Tue 29 Dec 2026): 1 of 1 game to serve
+        misses   Sat 30 Jan 2027  League  City v Town
+        returns  no fixture yet
+
+    One booking away
+      Bo O'Neill (City)  2 yellows in League  risks 1 game  Sat 9 Jan 2027, City v Rovers
+    """
+  with_example(() => {
+    expect run_command("season --on 2027-01-09") == printing(expected)
+  })
+}
+
+test "--team keeps the players who are with that team on the day" with scenarios {
+  expected = """
+    Tuesday 5 January 2027
+
+    Out today
+      none
+
+    Suspended for later matches
+      Cleo Park (Town)
+        yellows in Town v Rovers (League, Tue 29 Dec 2026): 1 of 1 game to serve
+        postponed  Tue 5 Jan 2027   League  Town v City
+        misses     Sat 30 Jan 2027  League  City v Town
+        returns    no fixture yet
+
+    One booking away
+      none
+    """
+  with_example(() => {
+    expect run_command("season --on 2027-01-05 --team town") == printing(expected)
+    expect not run_command("season --on 2027-01-20 --team town").stdout.contains("Cleo")
+  })
+}
+
+test "each kind of mistake has its message and exit code" with scenarios {
+  with_example(() => {
+    expect run_command("- --on 2027-01-09", input: "team A\nplayer Bo, B")
+      == refusing(1, `line 2: no team called "B" has been added`)
+    expect run_command("- --on 2027-01-09", input: "{example.utf8_lossy()}card L5, Eva Lind, red")
+      == refusing(1, "Eva Lind has a card in L5, which is postponed")
+    expect run_command("season --on 2027-01-09 --team United")
+      == refusing(1, `no team called "United" has been added`)
+    expect run_command("latin1 --on 2027-01-09") == refusing(1, "the season isn't UTF-8 text")
+    expect run_command("missing --on 2027-01-09").exit_code == 2
+    expect run_command("season --on 2027-02-30").exit_code == 2
+  })
+}
