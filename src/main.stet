@@ -1,4 +1,4 @@
-// who-misses FILE [--on DATE] [--team NAME]
+// who-misses FILE [--on DATE] [--team NAME | --player NAME]
 
 import cli
 import io
@@ -12,15 +12,24 @@ import ./season_file
 // Says who is suspended on match day, when they return, and who is one booking away.
 data Options {
   file: cli.FileOrDash,
-  on: Date?,    // the match day, such as 2027-01-31, if it isn't today
-  team: Text?,  // list only this team's players
-}
+  on: Date?,      // the match day, such as 2027-01-31, if it isn't today
+  team: Text?,    // list only this team's players
+  player: Text?,  // account for this player's bans instead
+} where team is none or player is none, "give --team or --player, but not both"
 
-Options is cli.Cli { file as "FILE", on as "--on DATE", team as "--team NAME" }
+Options is cli.Cli {
+  file as "FILE", on as "--on DATE", team as "--team NAME", player as "--player NAME"
+}
 
 fn report(text: Str, day: Date, options: Options) -> Text {
   season = season_file.parse(text)
   var statuses = matchday.statuses(season, day)
+  if options.player is some(name) {
+    player = season.player(name).name
+    status = statuses.first_where(each => each.player == player) else panic("everyone has a status")
+    return reports.player_record(status, day)
+  }
+
   if options.team is some(name) {
     team = season.team(name)
     statuses.retain(status => status.team == team)

@@ -64,6 +64,31 @@ test "--team keeps the players who are with that team on the day" with scenarios
   })
 }
 
+test "--player accounts for each game" with scenarios {
+  expected = """
+    Ana Ruiz (Rovers), Sunday 10 January 2027
+
+    Bans
+      red in Rovers v City (League, Sat 2 Jan 2027)
+        3 imposed = 1 served + 1 rescinded + 1 owed
+        missed  Sat 9 Jan 2027  League  City v Rovers
+
+    Ahead
+      can play  Wed 13 Jan 2027  Europe  Atlético v Rovers
+      misses    Sat 16 Jan 2027  Cup     Rovers v City
+      returns   Sat 23 Jan 2027  League  Town v Rovers
+
+    One booking away
+      none
+    """
+  with_example(() => {
+    expect run_command("season --on 2027-01-10 --player 'ana ruiz'") == printing(expected)
+    expect run_command("season --on 2027-01-10 --player Ana")
+      == refusing(1, `no player called "Ana" has been added`)
+    expect run_command("season --on 2027-01-10 --player 'Ana Ruiz' --team City").exit_code == 2
+  })
+}
+
 test "each kind of mistake has its message and exit code" with scenarios {
   with_example(() => {
     expect run_command("- --on 2027-01-09", input: "team A\nplayer Bo, B")

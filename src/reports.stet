@@ -33,6 +33,31 @@ fn listing_order(status: Status) -> (Text, Text) {
   (unicode.name_key(status.team), unicode.name_key(status.player))
 }
 
+// Accounts for every game of one player's bans, and says what lies ahead.
+pub fn player_record(status: Status, day: Date) -> Text {
+  var bans = List<Text>()
+  for position, ban in status.record.bans {
+    bans.push(origin(ban))
+    bans.append(indented(account_lines(status, position)))
+  }
+
+  page("{player_and_team(status)}, {long_date(day)}", [
+    ("Bans", bans),
+    ("Ahead", aligned(outlook_rows(status.forecast))),
+    ("One booking away", aligned(risk_rows(status))),
+  ])
+}
+
+fn account_lines(status: Status, position: Size) -> List<Text> {
+  ban = status.record.bans[position]
+  balance =
+    "{ban.imposed} imposed = {ban.served} served + {ban.rescinded} rescinded + {ban.owed} owed"
+  var lines: List<Text> = [balance + unscheduled_note(ban, status.forecast.unscheduled[position])]
+  absences = status.record.absences.filter(absence => absence.ban == position)
+  lines.append(aligned(absences.map(absence => match_row("missed", absence.fixture))))
+  lines
+}
+
 fn suspension_lines(status: Status) -> List<Text> {
   var details = List<Text>()
   for position, ban in status.record.bans {
@@ -48,9 +73,12 @@ fn suspension_lines(status: Status) -> List<Text> {
 }
 
 fn owed_line(ban: Ban, unscheduled: Count) -> Text {
-  line = "{origin(ban)}: {ban.owed} of {ban.imposed.with_noun("game")} to serve"
-  if unscheduled == 0 { return line }
-  "{line}, {unscheduled} with no {ban.reach.join(" or ")} fixture yet"
+  note = unscheduled_note(ban, unscheduled)
+  "{origin(ban)}: {ban.owed} of {ban.imposed.with_noun("game")} to serve{note}"
+}
+
+fn unscheduled_note(ban: Ban, games: Count) -> Text {
+  if games == 0 { "" } else { ", {games} with no {ban.reach.join(" or ")} fixture yet" }
 }
 
 fn origin(ban: Ban) -> Text {
@@ -65,21 +93,25 @@ fn outlook_rows(forecast: Forecast) -> List<List<Text>> {
   var rows = List<List<Text>>()
   for run in before_return.chunks_by(next => next.availability) {
     match run[0].availability {
-      :banned => for next in run { rows.push(match_row("misses", next)) }
-      :postponed => for next in run { rows.push(match_row("postponed", next)) }
+      :banned => for next in run { rows.push(match_row("misses", next.fixture)) }
+      :postponed => for next in run { rows.push(match_row("postponed", next.fixture)) }
       :free => rows.push(playable_row(run))
     }
   }
 
   rows.push(
-    if back is some(next) { match_row("returns", next) } else { ["returns", "no fixture yet"] }
+    if back is some(next) {
+      match_row("returns", next.fixture)
+    } else {
+      ["returns", "no fixture yet"]
+    }
   )
   rows
 }
 
 // A cup ban can wait for months, so the matches in between share a row.
 fn playable_row(run: [Upcoming]) -> List<Text> {
-  var row = match_row("can play", run[0])
+  var row = match_row("can play", run[0].fixture)
   if run.size > 1 {
     row.push("and the next {(run.size - 1).with_noun("match", "matches")}")
   }
@@ -87,8 +119,8 @@ fn playable_row(run: [Upcoming]) -> List<Text> {
   row
 }
 
-fn match_row(verb: Str, next: Upcoming) -> List<Text> {
-  [verb, short_date(next.fixture.date), next.fixture.competition, teams(next.fixture)]
+fn match_row(verb: Str, fixture: Fixture) -> List<Text> {
+  [verb, short_date(fixture.date), fixture.competition, teams(fixture)]
 }
 
 fn risk_rows(status: Status) -> List<List<Text>> {
