@@ -110,7 +110,9 @@ pub fn Record.impose(edit self, cause: Cause, earned_in: Fixture, games: Games, 
 // Takes the team's next match. If a ban keeps the player out of it, this serves one game of the
 // oldest such ban, and returns true.
 pub fn Record.serve(edit self, fixture: Fixture) -> Bool {
-  require fixture.is_postponed or @absences.all(absence => absence.fixture.date < fixture.date)
+  require if @absences.last() is some(latest) {
+    fixture.is_postponed or latest.fixture.date < fixture.date
+  }
 
   claim result == (old @bans).any(ban => {
     ban.owed > 0
