@@ -26,3 +26,23 @@ The spec is silent on these. Each says what the program does until the owner dec
    competition would ban them.
 7. With no more cards, rescissions or changes to the calendar, a player misses just the matches that
    were forecast, and is back for the one that was named.
+
+## Other rules
+- Two yellows in a match are a sending-off, and neither counts toward a threshold. Entering `yellow`
+  twice is refused, so that a repeated line can't send anyone off.
+- A yellow beside a straight red counts. If both earn bans, the yellows' ban is queued first, and
+  they're served one after the other.
+- Cautions are counted for each competition, and serving a ban doesn't reset them. After an amnesty
+  the count starts again, and so do the thresholds.
+- Where two thresholds fall on the same caution, only the longer ban is imposed.
+- A ban always reaches its own competition. Reach goes one way, and isn't passed on.
+- A later `dismissal` line for the same card, or `postpone` line for the same fixture, replaces the
+  earlier one. Reports for past days use the calendar as it is now.
+- A ban never expires. Games that no fixture reaches stay owed, and are shown as "no fixture yet".
+- A forecast follows later transfers and amnesties, but not later cards or rescissions.
+- A warning is about the next match of that competition that the player can play. If there's none, a
+  player with yellows in it is still listed if one more on the report's day would ban them.
+- A rescission has to be dated after the match that earned its ban.
+- A season is refused, whatever day is asked for, if a team plays twice in a day, a card is in a
+  postponed match or for a player of neither team, or a rescission names no ban.
+- Names and ids ignore case, and in a file they can't contain commas. Two players can't share a name.
