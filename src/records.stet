@@ -79,6 +79,14 @@ pub fn Record.caution(edit self, competition: Competition, fixture: Fixture) {
     none => @bans.size == (old @bans).size
   }
 
+  // The player really has the cautions that they're banned for, and got them in time.
+  claim if @bans.size > (old @bans).size {
+    any threshold in competition.thresholds {
+      threshold.cautions <= @cautions_in(competition.name)
+        and fixture.date <= (threshold.until else fixture.date)
+    }
+  }
+
   claim @bans[..(old @bans).size] == old @bans and @absences == old @absences
 
   if @ban_for_next_caution(competition, fixture.date) is some(games) {
