@@ -19,8 +19,16 @@ pub data Threshold {
   until: Date? = none,       // the last day on which it can be reached
 }
 
+// The count at which a threshold is reached, after it has come round again this many times.
+spec fn Threshold.count_after(self, repeats: Int) -> Int { @cautions + repeats * (@repeat else 0) }
+
 // Whether a player reaches this threshold by getting their nth caution on that day.
 pub fn Threshold.is_reached(self, nth: Cautions, day: Date) -> Bool {
+  claim result
+    == (day <= (@until else day) and any repeats in 0..nth { nth == @count_after(repeats) })
+
+  spec runs = if @repeat is some(run) { (nth - @cautions) / run } else { 0 }
+  prove @count_after(runs) == @cautions + runs * (@repeat else 0)
   if nth < @cautions or (@until is some(last) and day > last) { return false }
   nth == @cautions or (@repeat is some(run) and (nth - @cautions) % run == 0)
 }
@@ -57,8 +65,15 @@ pub fn Competition.ban_for_caution(self, nth: Cautions, day: Date) -> Games? {
   reached.max_by(threshold => threshold.games)?.games
 }
 
+// Whether this competition's bans with that cause are served in the named competition.
+pub spec fn Competition.is_served_in(self, cause: Cause, name: Text) -> Bool {
+  name == @name or any reach in @reaches { reach.cause == cause and reach.competition == name }
+}
+
 // The competitions in which a ban is served, beginning with this one.
 pub fn Competition.reach_of(self, cause: Cause) -> List<Text> {
+  claim every name: Text { result.has(name) == @is_served_in(cause, name) }
+
   var names: List<Text> = [@name]
   for reach in @reaches {
     if reach.cause == cause { names.push_unique(reach.competition) }

@@ -32,3 +32,14 @@ test "a ban reaches its own competition, and the others that are given for its c
   expect league.reach_of(:red) == ["League", "Cup"]
   expect league.reach_of(:cautions) == ["League"]
 }
+
+test "a ban can reach several other competitions" {
+  reaches: List<Reach> = [
+    Reach { cause: :red, competition: "Cup" },
+    Reach { cause: :cautions, competition: "Europe" },
+    Reach { cause: :red, competition: "Shield" },
+  ]
+  league = Competition { name: "League", reaches }
+  expect league.reach_of(:red) == ["League", "Cup", "Shield"]
+  expect league.reach_of(:cautions) == ["League", "Europe"]
+}

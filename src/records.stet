@@ -79,6 +79,16 @@ pub fn Record.caution(edit self, competition: Competition, fixture: Fixture) {
     none => @bans.size == (old @bans).size
   }
 
+  // That ban is for yellows, from this match, and is served wherever the rules send such bans.
+  claim every ban in @bans[(old @bans).size..] {
+    ban.cause == :cautions
+      and ban.earned_in == fixture
+      and ban.imposed == ban.owed
+      and every name: Text {
+        ban.reach.has(name) == competition.is_served_in(:cautions, name)
+      }
+  }
+
   // The player really has the cautions that they're banned for, and got them in time.
   claim if @bans.size > (old @bans).size {
     any threshold in competition.thresholds {
