@@ -1,65 +1,115 @@
-// Checks the library against a plain model, which lives through one player's season a day at a time
-// and keeps a token for each game that's owed. It calls none of the library's code.
+// Checks the library against a plain model, which lives through each player's season a day at a
+// time and keeps a token for each game that's owed. It calls none of the library's code.
 
 import time { Date }
 import ./competitions { Cause, Threshold }
-import ./matchday
+import ./matchday { Status }
 import ./seasons { Season }
 
-type Contest = league | cup
-type Club = rovers | city | town
+type Contest = league | cup | europe
+type Club = rovers | city | town | united
+type Person = ana | bo
 type Few = Int where 1 <= it <= 3
 type EarlyDay = Int where 0 <= it <= 24
 type Cards = clean | yellow | two_yellows | red | yellow_and_red
-type Timing = as_planned | rescheduled | called_off
+type Timing = as_planned | put_back | brought_forward | called_off
+
+data Limit { yellows: Few, games: Few, repeat: Few?, last_day: EarlyDay? }
+type Limits = List<Limit> where it.size <= 3
 
 data Rules {
-  limit: Few,
-  repeats: Bool,
-  last_day: EarlyDay?,
-  caution_games: Few,
+  limits: Limits,
   second_yellow_games: Few,
   red_games: Few,
-  wide_causes: List<Cause>,  // those whose bans are served in both contests
+  reaches: [[Bool; 3]; 3],  // for each cause, whether its bans are also served in each contest
+}
+
+data Match { contest: Contest, timing: Timing }
+
+// What's in store for one player on one day.
+data Turn {
+  move_to: Club?,
+  appeal: (Few, Few?)?,  // which ban, counting back from the latest, and how many games
+  cards: Cards,
 }
 
 data Day {
   amnesty: Contest?,
-  move_to: Club?,
-  appeal: (Few, Few?)?,  // which ban, counting back from the latest, and how many games
-  contest: Contest,
-  resting: Club,  // the other two meet
-  timing: Timing,
-  cards: Cards,
+  rovers_meet: Few,      // the other two clubs meet too
+  matches: [Match; 2],   // Rovers' match, and the other
+  washed_out: Contest?,  // one more for City and Town, which was called off
+  turns: [Turn; 2],      // for each person
 }
 
-data World { league: Rules, cup: Rules, days: List<Day> }
+pub data World {
+  rules: [Rules; 3],  // for each contest
+  days: List<Day>,
 
-fn World.rules(self, contest: Contest) -> read Rules {
-  if contest is :league { @league } else { @cup }
+  // Sendings-off and amnesties are drawn so often that yellows would seldom add up, so some worlds
+  // have none.
+  has_dismissals: Bool,
+  has_amnesties: Bool,
 }
 
-data Sentence { day: Int, cause: Cause, contest: Contest, games: Int, lifted: Int = 0 }
+data Tie { id: Text, day: Int, contest: Contest, clubs: List<Club>, timing: Timing }
+
+fn World.ties_on(self, number: Int) -> List<Tie> {
+  day = @days[number]
+  with_rovers: List<Club> = [:rovers, Club.all[day.rovers_meet]]
+  others = Club.all.filter(club => not with_rovers.has(club))
+  var ties = List<Tie>()
+  for slot, clubs in [with_rovers, others] {
+    Match { contest, timing } = day.matches[slot]
+    ties.push(Tie { id: "{number}-{slot}", day: number, contest, clubs, timing })
+  }
+
+  if day.washed_out is some(contest) {
+    clubs: List<Club> = [:town, :city]
+    ties.push(Tie { id: "{number}-2", day: number, contest, clubs, timing: :called_off })
+  }
+
+  ties
+}
+
+fn World.amnesty_on(self, number: Int) -> Contest? {
+  if @has_amnesties { @days[number].amnesty } else { none }
+}
+
+fn World.cards_for(self, person: Person, number: Int) -> Cards {
+  cards = @days[number].turns[Int(person)].cards
+  if @has_dismissals or cards is :clean { cards } else { :yellow }
+}
+
+data Sentence { tie: Tie, cause: Cause, games: Int, lifted: Int = 0 }
+
+fn World.reaches(self, sentence: Sentence, contest: Contest) -> Bool {
+  own = sentence.tie.contest
+  contest == own or @rules[Int(own)].reaches[Int(sentence.cause)][Int(contest)]
+}
+
+data Miss { tie: Tie, sentence: Int }
 
 data State {
-  club: Club = :rovers,
+  club: Club,
   yellows: List<Contest> = [],
   sentences: List<Sentence> = [],
   tokens: List<Int> = [],  // the sentence that each owed game belongs to
-  missed: List<Int> = [],
-  played: List<Int> = [],
+  missed: List<Miss> = [],
+  played: List<Tie> = [],
+  called_off: List<Tie> = [],
   appeals: List<(Int, Sentence, Few?)> = [],
 }
 
-fn State.sentence(edit self, day: Int, cause: Cause, contest: Contest, games: Int) {
+fn State.sentence(edit self, tie: Tie, cause: Cause, games: Int) {
   for _ in 0..games { @tokens.push(@sentences.size) }
-  @sentences.push(Sentence { day, cause, contest, games })
+  @sentences.push(Sentence { tie, cause, games })
 }
 
-fn State.wake(edit self, number: Int, day: Day) {
-  if day.amnesty is some(contest) { @yellows.retain(yellow => yellow != contest) }
-  if day.move_to is some(club) { @club = club }
-  (back, games) = day.appeal else return
+fn State.wake(edit self, world: World, person: Person, number: Int) {
+  turn = world.days[number].turns[Int(person)]
+  if world.amnesty_on(number) is some(contest) { @yellows.retain(yellow => yellow != contest) }
+  if turn.move_to is some(club) { @club = club }
+  (back, games) = turn.appeal else return
   if back > @sentences.size { return }
   which = @sentences.size - back
   @appeals.push((number, @sentences[which], games))
@@ -70,115 +120,156 @@ fn State.wake(edit self, number: Int, day: Day) {
   }
 }
 
-fn State.add_yellow(edit self, number: Int, contest: Contest, rules: Rules) {
-  @yellows.push(contest)
-  total = @yellows.count(yellow => yellow == contest)
-  is_in_time = number <= (rules.last_day else number)
-  if is_in_time and (total == rules.limit or (rules.repeats and total % rules.limit == 0)) {
-    @sentence(number, :cautions, contest, rules.caution_games)
-  }
-}
-
-fn State.kick_off(edit self, world: World, number: Int, day: Day) {
-  if day.timing is :called_off or day.resting == @club { return }
-  for position, token in copy @tokens {
-    sentence = @sentences[token]
-    is_wide = world.rules(sentence.contest).wide_causes.has(sentence.cause)
-    if is_wide or sentence.contest == day.contest {
-      _ = @tokens.remove(position)
-      @missed.push(number)
-      return
+// The ban for a yellow that brings the total to this on that day, or 0 for none.
+fn Rules.games_for(self, total: Int, number: Int) -> Int {
+  var longest = 0
+  for limit in @limits {
+    var mark = Int(limit.yellows)
+    while limit.repeat is some(run) and mark < total { mark += run }
+    if mark == total and number <= (limit.last_day else number) {
+      longest = max(longest, limit.games)
     }
   }
 
-  @played.push(number)
-  rules = world.rules(day.contest)
-  if day.cards is :yellow | :yellow_and_red { @add_yellow(number, day.contest, rules) }
-  if day.cards is :red | :yellow_and_red { @sentence(number, :red, day.contest, rules.red_games) }
-  if day.cards is :two_yellows {
-    @sentence(number, :second_yellow, day.contest, rules.second_yellow_games)
+  longest
+}
+
+fn State.book(edit self, tie: Tie, cards: Cards, rules: Rules) {
+  if cards is :yellow | :yellow_and_red {
+    @yellows.push(tie.contest)
+    games = rules.games_for(@yellows.count(yellow => yellow == tie.contest), tie.day)
+    if games > 0 { @sentence(tie, :cautions, games) }
+  }
+
+  if cards is :red | :yellow_and_red { @sentence(tie, :red, rules.red_games) }
+  if cards is :two_yellows { @sentence(tie, :second_yellow, rules.second_yellow_games) }
+}
+
+fn State.kick_off(edit self, world: World, person: Person, tie: Tie) {
+  if not tie.clubs.has(@club) { return }
+  if tie.timing is :called_off {
+    @called_off.push(tie)
+  } else if @tokens.find_where(token => world.reaches(@sentences[token], tie.contest))
+      is some(position) {
+    @missed.push(Miss { tie, sentence: @tokens.remove(position) })
+  } else {
+    @played.push(tie)
+    @book(tie, world.cards_for(person, tie.day), world.rules[Int(tie.contest)])
   }
 }
 
 // The state before kickoff on a day, which may be the one after the last.
-fn World.morning_of(self, today: Int) -> State {
-  var state = State {}
-  for number, day in @days.first_items(today + 1) {
-    state.wake(number, day)
-    if number < today { state.kick_off(self, number, day) }
+fn World.morning_of(self, person: Person, today: Int) -> State {
+  var state = State { club: Club.all[Int(person)] }
+  for number in 0..min(today + 1, @days.size) {
+    state.wake(self, person, number)
+    if number == today { break }
+    for tie in @ties_on(number) { state.kick_off(self, person, tie) }
   }
 
   state
 }
 
-fn World.ending(self) -> State { @morning_of(@days.size) }
+fn World.ending(self, person: Person) -> State { @morning_of(person, @days.size) }
 
 // The same world, with no cards from today on, and no appeals after it.
 fn World.calm_from(self, today: Int) -> World {
   var calm = copy self
   for number in today..@days.size {
-    calm.days[number].cards = :clean
-    if number > today { calm.days[number].appeal = none }
+    for edit turn in calm.days[number].turns {
+      turn.cards = :clean
+      if number > today { turn.appeal = none }
+    }
   }
 
   calm
 }
 
-fn date_of(number: Int) -> Date { Date.from_day_number(20_000 + number) }
+// The tenth day is New Year's Day.
+pub fn date_of(number: Int) -> Date { Date.from_day_number(20_080 + number) }
 
 fn enter_rules(edit season: Season, contest: Contest, rules: Rules) {
-  season.add_threshold(contest.name, Threshold {
-    cautions: rules.limit,
-    games: rules.caution_games,
-    repeat: if rules.repeats { rules.limit } else { none },
-    until: rules.last_day.map(last => date_of(last)),
-  })
+  for limit in rules.limits {
+    season.add_threshold(contest.name, Threshold {
+      cautions: limit.yellows,
+      games: limit.games,
+      repeat: limit.repeat,
+      until: limit.last_day.map(last => date_of(last)),
+    })
+  }
 
   season.set_dismissal(contest.name, :second_yellow, rules.second_yellow_games)
   season.set_dismissal(contest.name, :red, rules.red_games)
-  for cause in rules.wide_causes {
-    for other in Contest.all { season.add_reach(contest.name, cause, other.name) }
+  for other in Contest.all {
+    for cause in Cause.all {
+      if rules.reaches[Int(cause)][Int(other)] { season.add_reach(contest.name, cause, other.name) }
+    }
   }
 }
 
-// Enters the days backward, with just the cards and appeals that the model found possible.
-fn season_of(world: World) -> Season {
-  ending = world.ending()
+fn enter_tie(edit season: Season, tie: Tie) {
+  planned = match tie.timing {
+    :as_planned | :called_off => tie.day
+    :put_back => tie.day / 2
+    :brought_forward => tie.day + 2
+  }
+
+  season.add_fixture(
+    tie.id,
+    date_of(planned),
+    tie.contest.name,
+    tie.clubs[0].name,
+    tie.clubs[1].name,
+  )
+  if tie.timing is :put_back | :called_off { season.postpone(tie.id) }
+  if tie.timing is :put_back | :brought_forward { season.postpone(tie.id, date_of(tie.day)) }
+}
+
+// Enters just the cards and appeals that the model found possible.
+fn enter_person(edit season: Season, world: World, person: Person) {
+  season.add_player(person.name, Club.all[Int(person)].name)
+  for number, day in reverse world.days {
+    if day.turns[Int(person)].move_to is some(club) {
+      season.add_transfer(date_of(number), person.name, club.name)
+    }
+  }
+
+  ending = world.ending(person)
+  for tie in reverse ending.played {
+    cards = world.cards_for(person, tie.day)
+    if cards is :red | :yellow_and_red { season.add_card(tie.id, person.name, :red) }
+    if cards is :two_yellows { season.add_card(tie.id, person.name, :second_yellow) }
+    if cards is :yellow | :two_yellows | :yellow_and_red {
+      season.add_card(tie.id, person.name, :yellow)
+    }
+  }
+
+  for (number, sentence, games) in reverse ending.appeals {
+    season.add_rescission(date_of(number), sentence.tie.id, person.name, sentence.cause, games)
+  }
+}
+
+// Enters the days backward, so that only the dates can put them in order.
+pub fn season_of(world: World) -> Season {
   var season = Season()
   for club in Club.all { season.add_team(club.name) }
   for contest in Contest.all { season.add_competition(contest.name) }
-  for contest in Contest.all { enter_rules(edit season, contest, world.rules(contest)) }
-  season.add_player("Ana", "rovers")
-
-  for number, day in reverse world.days {
-    id = "{number}"
-    date = date_of(number)
-    clubs = Club.all.filter(club => club != day.resting)
-    planned = if day.timing is :rescheduled { date_of(number / 2) } else { date }
-    season.add_fixture(id, planned, day.contest.name, clubs[0].name, clubs[1].name)
-    if day.timing is :rescheduled { season.postpone(id, date) }
-    if day.timing is :called_off { season.postpone(id) }
-    if day.amnesty is some(contest) { season.add_amnesty(contest.name, date) }
-    if day.move_to is some(club) { season.add_transfer(date, "Ana", club.name) }
-    if not ending.played.has(number) { continue }
-    if day.cards is :red | :yellow_and_red { season.add_card(id, "Ana", :red) }
-    if day.cards is :two_yellows { season.add_card(id, "Ana", :second_yellow) }
-    if day.cards is :yellow | :two_yellows | :yellow_and_red { season.add_card(id, "Ana", :yellow) }
+  for contest in Contest.all { enter_rules(edit season, contest, world.rules[Int(contest)]) }
+  for number in reverse 0..world.days.size {
+    for tie in world.ties_on(number) { enter_tie(edit season, tie) }
+    if world.amnesty_on(number) is some(contest) {
+      season.add_amnesty(contest.name, date_of(number))
+    }
   }
 
-  for (number, sentence, games) in ending.appeals {
-    season.add_rescission(date_of(number), "{sentence.day}", "Ana", sentence.cause, games)
-  }
-
+  for person in Person.all { enter_person(edit season, world, person) }
   season
 }
 
-fn ids(days: [Int]) -> List<Text> { days.map(number => "{number}") }
-
-fn check_record(world: World, today: Int, status: matchday.Status) {
-  state = world.morning_of(today)
+fn check_record(world: World, state: State, status: Status) {
   expect status.team == state.club.name
-  expect status.record.absences.map(absence => absence.fixture.id) == ids(state.missed)
+  expect status.record.absences.map(absence => (absence.fixture.id, Int(absence.ban)))
+    == state.missed.map(miss => (miss.tie.id, miss.sentence))
   for contest in Contest.all {
     expect status.record.cautions_in(contest.name) == state.yellows.count(each => each == contest)
   }
@@ -186,59 +277,83 @@ fn check_record(world: World, today: Int, status: matchday.Status) {
   expect status.record.bans.size == state.sentences.size
   for which, sentence in state.sentences {
     ban = status.record.bans[which]
-    expect ban.earned_in.id == "{sentence.day}" and ban.cause == sentence.cause
+    expect ban.earned_in.id == sentence.tie.id and ban.cause == sentence.cause
     expect ban.imposed == sentence.games and ban.rescinded == sentence.lifted
     expect ban.owed == state.tokens.count(token => token == which)
+    expect Contest.all.all(
+      contest => ban.reach.has(contest.name) == world.reaches(sentence, contest)
+    )
   }
 }
 
-fn check_forecast(world: World, today: Int, status: matchday.Status) {
-  ending = world.calm_from(today).ending()
-  missed = ending.missed.filter(number => number >= today)
+// `ending` is how the player's season ends if it's calm from today.
+fn check_forecast(ending: State, today: Int, status: Status) {
+  missed = ending.missed.map(miss => miss.tie).filter(tie => tie.day >= today)
   banned = status.forecast.matches.filter(next => next.availability is :banned)
-  expect banned.map(next => next.fixture.id) == ids(missed)
-  expect status.forecast.is_out_on(date_of(today)) == missed.has(today)
+  expect banned.map(next => next.fixture.id) == missed.map(tie => tie.id)
+  expect status.forecast.is_out_on(date_of(today)) == missed.any(tie => tie.day == today)
+  expect status.forecast.unscheduled.map(games => Int(games))
+    == List.filled_by(ending.sentences.size, which => ending.tokens.count(token => token == which))
 
-  back = if missed.last() is some(last) {
-    ending.played.filter(day => day > last).min()
-  } else {
-    none
+  last = missed.last() else {
+    expect status.forecast.matches.is_empty()
+    return
   }
 
-  expect status.forecast.return_match()?.fixture.id == back.map(number => "{number}")
-  for which, games in status.forecast.unscheduled {
-    expect games == ending.tokens.count(token => token == which)
-  }
+  back = ending.played.first_where(tie => tie.day > last.day)
+  expect status.forecast.return_match()?.fixture.id == back?.id
+
+  free = status.forecast.matches.filter(next => next.availability is :free)
+  expect free.map(next => next.fixture.id)
+    == ending.played.filter(tie => today <= tie.day <= (back?.day else tie.day)).map(tie => tie.id)
+
+  // Nothing says whether a match that's called off on the day of the return comes before it.
+  called_off = status.forecast.matches.filter(next => {
+    next.availability is :postponed and next.fixture.date != back.map(tie => date_of(tie.day))
+  })
+
+  expect called_off.map(next => next.fixture.id)
+    == ending.called_off
+      .filter(tie => today <= tie.day < (back?.day else tie.day + 1))
+      .map(tie => tie.id)
 }
 
 // Shows the player a yellow in their next match of each contest, to see whether it bans them.
-fn check_risks(world: World, today: Int, status: matchday.Status) {
-  calm = world.calm_from(today)
+fn check_risks(calm: World, person: Person, today: Int, status: Status) {
+  state = calm.morning_of(person, today)
+  played = calm.ending(person).played
   for contest in Contest.all {
-    var state = world.morning_of(today), next_id: Text? = none
-    before = state.sentences.size
-    later = calm.ending().played.filter(day => day >= today and world.days[day].contest == contest)
-    if later.first() is some(next) {
+    next = played.first_where(tie => tie.day >= today and tie.contest == contest)
+    var yellows = state.yellows.count(each => each == contest), games = 0
+    if next is some(tie) {
       var booked = copy calm
-      booked.days[next].cards = :yellow
-      state = booked.ending()
-      next_id = "{next}"
-    } else if state.yellows.has(contest) {
-      state.add_yellow(today, contest, world.rules(contest))
+      booked.days[tie.day].turns[Int(person)].cards = :yellow
+      evening = booked.morning_of(person, tie.day + 1)
+      games = evening.sentences[state.sentences.size..].sum(sentence => sentence.games)
+      yellows = booked.morning_of(person, tie.day).yellows.count(each => each == contest)
+    } else if yellows > 0 {
+      games = calm.rules[Int(contest)].games_for(yellows + 1, today)
     }
 
     risks = status.forecast.risks.filter(risk => risk.competition == contest.name)
-    expect risks.map(risk => (Int(risk.games), risk.next.map(next => next.fixture.id)))
-      == state.sentences[before..].map(sentence => (sentence.games, next_id))
+    expect risks.size == if games > 0 { 1 } else { 0 }
+    for risk in risks {
+      expect risk.games == games and risk.cautions == yellows and risk.next?.fixture.id == next?.id
+    }
   }
 }
 
-test "every day's record, forecast and warnings agree with the model" (world: World) {
+test "every day's records, forecasts and warnings agree with the model" (world: World) {
   season = season_of(world)
   for today in 0..=world.days.size {
-    status = matchday.statuses(season, date_of(today))[0]
-    check_record(world, today, status)
-    check_forecast(world, today, status)
-    check_risks(world, today, status)
+    statuses = matchday.statuses(season, date_of(today))
+    expect statuses.map(status => status.player) == ["ana", "bo"]
+    calm = world.calm_from(today)
+    for person in Person.all {
+      status = statuses[Int(person)]
+      check_record(world, world.morning_of(person, today), status)
+      check_forecast(calm.ending(person), today, status)
+      check_risks(calm, person, today, status)
+    }
   }
 }
