@@ -4,7 +4,9 @@
 import time { Date }
 import ./competitions { Cause, Threshold }
 import ./matchday { Status }
+import ./players { Card, Rescission }
 import ./seasons { Season }
+import ./timelines { Conflict }
 
 type Contest = league | cup | europe
 type Club = rovers | city | town | united
@@ -344,6 +346,7 @@ fn check_risks(calm: World, person: Person, today: Int, status: Status) {
 }
 
 test "every day's records, forecasts and warnings agree with the model" (world: World) {
+  set_time_limit(120s)
   season = season_of(world)
   for today in 0..=world.days.size {
     statuses = matchday.statuses(season, date_of(today))
@@ -355,5 +358,84 @@ test "every day's records, forecasts and warnings agree with the model" (world: 
       check_forecast(calm.ending(person), today, status)
       check_risks(calm, person, today, status)
     }
+  }
+}
+
+// Why a report for that day is refused, if it is. The day shouldn't matter.
+fn conflict_in(season: Season, today: Int) -> Conflict? {
+  _ = matchday.statuses(season, date_of(today)) catch e { return e }
+  none
+}
+
+test "a card in any match that the player didn't play in refuses the season" (
+  world: World,
+  today: EarlyDay,
+  person: Person,
+  card: Card,
+) {
+  set_time_limit(120s)
+  season = season_of(world)
+  ending = world.ending(person)
+  for number in 0..world.days.size {
+    for tie in world.ties_on(number).filter(tie => not ending.played.has(tie)) {
+      expected: Conflict = if tie.timing is :called_off {
+        :card_in_postponed(person.name, tie.id)
+      } else if ending.missed.first_where(miss => miss.tie == tie) is some(miss) {
+        :card_while_banned(person.name, tie.id, ending.sentences[miss.sentence].tie.id)
+      } else {
+        :card_for_neither_team(person.name, tie.id, world.morning_of(person, number).club.name)
+      }
+
+      var mistaken = copy season
+      mistaken.add_card(tie.id, person.name, card)
+      expect conflict_in(mistaken, today) == expected
+    }
+  }
+}
+
+test "a rescission is accepted only for a ban from an earlier day" (
+  world: World,
+  today: EarlyDay,
+  person: Person,
+  cause: Cause,
+  is_same_day: Bool,
+) {
+  set_time_limit(120s)
+  season = season_of(world)
+  sentences = world.ending(person).sentences
+  for number in 0..world.days.size {
+    for tie in world.ties_on(number) {
+      date = date_of(if is_same_day { number } else { number + 1 })
+      var appealed = copy season
+      appealed.add_rescission(date, tie.id, person.name, cause)
+      asked = Rescission { date, fixture: tie.id, cause }
+      has_ban = not is_same_day and sentences.any(each => each.tie == tie and each.cause == cause)
+      expected: Conflict? = if has_ban { none } else { :no_such_ban(person.name, asked) }
+      expect conflict_in(appealed, today) == expected
+    }
+  }
+}
+
+test "one more fixture refuses the season if either team has a match that day" (
+  world: World,
+  today: EarlyDay,
+  club: Club,
+  is_at_home: Bool,
+) {
+  set_time_limit(120s)
+  var season = season_of(world)
+  season.add_team("visitors")
+  (home, away) = if is_at_home { (club.name, "visitors") } else { ("visitors", club.name) }
+  for number in 0..world.days.size {
+    date = date_of(number)
+    var crowded = copy season
+    crowded.add_competition("friendly")
+    crowded.add_fixture("extra", date, "friendly", home, away)
+    clash = world.ties_on(number)
+      .first_where(tie => tie.clubs.has(club) and tie.timing is not :called_off)
+    expected = clash.map(tie => Conflict.two_in_a_day(club.name, date, tie.id, "extra"))
+    expect conflict_in(crowded, today) == expected
+    crowded.postpone("extra")
+    expect conflict_in(crowded, today) is none
   }
 }
