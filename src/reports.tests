@@ -1,5 +1,6 @@
 import ./competitions { Threshold }
 import ./helpers { january, small_season, with_red_card }
+import ./season_file
 import ./seasons { Season }
 
 fn news(season: Season, day: Int) -> Text {
@@ -43,4 +44,87 @@ test "players are listed by team and then name, with control characters made har
     == ["  bea (City)", "  Zoe\u{fffd}[2J (City)", "  Ana (Rovers)"]
   expect news(season, 9).lines().last()
     == "  Ana (Rovers)  0 yellows in Cup  risks 2 games  Tue 12 Jan 2027, Town v Rovers"
+}
+
+// By the 13th, Ana has served one ban, owes games of two more, and is at risk in two competitions.
+const eventful = """
+  competition League
+  competition Cup
+  competition Europe
+  threshold League, 1 yellow, 1 game
+  threshold League, 2 yellows, 2 games
+  threshold Cup, 1 yellow, 2 games
+  threshold Cup, 2 yellows, 3 games
+  dismissal Cup, red, 6 games
+  reach Cup, red, League, Europe
+  team Rovers
+  team City
+  player Ana, Rovers
+  fixture L1, 2027-01-01, League, Rovers, City
+  fixture L3, 2027-01-03, League, City, Rovers
+  fixture C5, 2027-01-05, Cup, Rovers, City
+  fixture L7, 2027-01-07, League, Rovers, City
+  fixture E9, 2027-01-09, Europe, City, Rovers
+  fixture C13, 2027-01-13, Cup, City, Rovers
+  fixture L15, 2027-01-15, League, City, Rovers
+  fixture E17, 2027-01-17, Europe, Rovers, City
+  fixture L19, 2027-01-19, League, Rovers, City
+  fixture E21, 2027-01-21, Europe, City, Rovers
+  fixture L23, 2027-01-23, League, City, Rovers
+  card L1, Ana, yellow
+  card C5, Ana, yellow
+  card C5, Ana, red
+  rescind 2027-01-10, C5, Ana, red, 1 game
+  """
+
+test "team news has every ban that a player owes, and every warning" {
+  expect news(season_file.parse(eventful), 13).lines() == [
+    "Wednesday 13 January 2027",
+    "",
+    "Out today",
+    "  Ana (Rovers)",
+    "    yellows in Rovers v City (Cup, Tue 5 Jan 2027): 2 of 2 games to serve, 1 with no Cup fixture yet",
+    "    red in Rovers v City (Cup, Tue 5 Jan 2027): 3 of 6 games to serve",
+    "    misses   Wed 13 Jan 2027  Cup     City v Rovers",
+    "    misses   Fri 15 Jan 2027  League  City v Rovers",
+    "    misses   Sun 17 Jan 2027  Europe  Rovers v City",
+    "    misses   Tue 19 Jan 2027  League  Rovers v City",
+    "    returns  Thu 21 Jan 2027  Europe  City v Rovers",
+    "",
+    "Suspended for later matches",
+    "  none",
+    "",
+    "One booking away",
+    "  Ana (Rovers)  1 yellow in League  risks 2 games  Sat 23 Jan 2027, City v Rovers",
+    "  Ana (Rovers)  1 yellow in Cup     risks 3 games  no fixture yet",
+  ]
+}
+
+test "a player's record has each ban's own figures and missed matches" {
+  status = matchday.statuses(season_file.parse(eventful), january(13))[0]
+  expect player_record(status, january(13)).lines() == [
+    "Ana (Rovers), Wednesday 13 January 2027",
+    "",
+    "Bans",
+    "  yellows in Rovers v City (League, Fri 1 Jan 2027)",
+    "    1 imposed = 1 served + 0 rescinded + 0 owed",
+    "    missed  Sun 3 Jan 2027  League  City v Rovers",
+    "  yellows in Rovers v City (Cup, Tue 5 Jan 2027)",
+    "    2 imposed = 0 served + 0 rescinded + 2 owed, 1 with no Cup fixture yet",
+    "  red in Rovers v City (Cup, Tue 5 Jan 2027)",
+    "    6 imposed = 2 served + 1 rescinded + 3 owed",
+    "    missed  Thu 7 Jan 2027  League  Rovers v City",
+    "    missed  Sat 9 Jan 2027  Europe  City v Rovers",
+    "",
+    "Ahead",
+    "  misses   Wed 13 Jan 2027  Cup     City v Rovers",
+    "  misses   Fri 15 Jan 2027  League  City v Rovers",
+    "  misses   Sun 17 Jan 2027  Europe  Rovers v City",
+    "  misses   Tue 19 Jan 2027  League  Rovers v City",
+    "  returns  Thu 21 Jan 2027  Europe  City v Rovers",
+    "",
+    "One booking away",
+    "  Ana (Rovers)  1 yellow in League  risks 2 games  Sat 23 Jan 2027, City v Rovers",
+    "  Ana (Rovers)  1 yellow in Cup     risks 3 games  no fixture yet",
+  ]
 }
