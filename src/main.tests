@@ -102,3 +102,62 @@ test "each kind of mistake has its message and exit code" with scenarios {
     expect run_command("season --on 2027-02-30").exit_code == 2
   })
 }
+
+test "--player picks the player that's named" with scenarios {
+  with_example(() => {
+    for name in ["Ana Ruiz (Rovers)", "Cleo Park (City)", "Eva Lind (City)"] {
+      command = "season --on 2027-01-20 --player '{name.cut('(').0.trim()}'"
+      expect run_command(command).stdout.lines()[0] == "{name}, Wednesday 20 January 2027"
+    }
+  })
+}
+
+test "a season that contradicts itself says how" with scenarios {
+  (line, message) = each(
+    ("fixture X, 2027-01-02, Cup, Town, City", "City has both L4 and X on 2027-01-02"),
+    ("card L1, Eva Lind, yellow", "Eva Lind has a card in L1, but was with City that day"),
+    (
+      "card C2, Ana Ruiz, yellow",
+      "Ana Ruiz has a card in C2, but was still serving a ban earned in L4",
+    ),
+    (
+      "rescind 2027-01-03, L4, Ana Ruiz, yellows",
+      `Ana Ruiz has no "yellows" ban from L4 to rescind at the start of 2027-01-03`,
+    ),
+  )
+  with_example(() => {
+    expect run_command("- --on 2027-01-09", input: "{example.utf8_lossy()}{line}")
+      == refusing(1, message)
+  })
+}
+
+test "the first and last dates, and the longest ban, are reported like any others" with scenarios {
+  season = """
+    competition League
+    dismissal League, red, 9223372036854775807 games
+    team Rovers
+    team City
+    player Ana, Rovers
+    fixture last, 9999-12-31, League, City, Rovers
+    fixture first, 0001-01-01, League, Rovers, City
+    card first, Ana, red
+    rescind 0001-01-02, first, Ana, red, 9223372036854775805 games
+    """
+  expected = """
+    Ana (Rovers), Friday 31 December 9999
+
+    Bans
+      red in Rovers v City (League, Mon 1 Jan 0001)
+        9223372036854775807 imposed = 0 served + 9223372036854775805 rescinded + 2 owed, 1 with no League fixture yet
+
+    Ahead
+      misses   Fri 31 Dec 9999  League  City v Rovers
+      returns  no fixture yet
+
+    One booking away
+      none
+    """
+  with_example(() => {
+    expect run_command("- --on 9999-12-31 --player Ana", input: season) == printing(expected)
+  })
+}

@@ -85,3 +85,15 @@ test "a bad line is reported with its number and what's wrong" {
   expect complaint("dismissal Cup, red, {number} games")
     == "expected a whole number from 1 up, but found \"{number}\""
 }
+
+test "an entry that the season refuses says why" {
+  expect complaint("player , Rovers") == "a player needs a name"
+  expect complaint("team CITY") == `there's already a team called "CITY"`
+  expect complaint("fixture X, 2027-01-03, Cup, City, city") == "City can't play itself"
+  expect complaint("card L2, Ana, yellow\ncard L2, Ana, yellow")
+    == `line 15: Ana already has a yellow in that match, so another is a "second yellow"`
+  expect complaint("card L2, Ana, red\ncard L2, Ana, second yellow")
+    == "line 15: Ana was already sent off in that match"
+  expect complaint("transfer 2027-01-05, Ana, City\ntransfer 2027-01-05, Ana, Town")
+    == "line 15: Ana already has a transfer on 2027-01-05"
+}
