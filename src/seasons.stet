@@ -41,6 +41,15 @@ pub type Season {
   pub readonly players: Map<Text, Player> = Map(),
   pub readonly fixtures: Map<Text, Fixture> = Map(),
 }
+  // So no two fixtures share an id, and a match that's moved leaves no copy on its old date.
+  claim every key, fixture in @fixtures { key == unicode.name_key(fixture.id) }
+  claim every key, rules in @competitions { key == unicode.name_key(rules.name) }
+  claim every _, fixture in @fixtures { fixture.home != fixture.away }
+
+// Whether the calendar has just this fixture, on this date.
+pub spec fn Season.has_fixture(self, fixture: Fixture) -> Bool {
+  any _, other in @fixtures { other == fixture }
+}
 
 pub fn Season.new() -> Season { Season {} }
 
@@ -115,6 +124,21 @@ pub fn Season.add_fixture(edit self, id: Str, date: Date, competition: Str, home
 
 // Moves a fixture to a new date, or calls it off until it has one.
 pub fn Season.postpone(edit self, id: Str, new_date: Date? = none) {
+  spec key = unicode.name_key(id)
+  claim succeeds == (old @fixtures).has(key)
+  claim if (old @fixtures).get(key) is some(planned) {
+    @fixtures.get(key) == match new_date {
+      some(date) => Fixture { ..planned, date, is_postponed: false }
+      none => Fixture { ..planned, is_postponed: true }
+    }
+  }
+
+  claim every other: Text {
+    other == key or @fixtures.get(other) == (old @fixtures).get(other)
+  }
+
+  claim identical(self, Season { ..old self, fixtures: @fixtures })
+
   edit fixture = find(edit @fixtures, :fixture, id)
   fixture.is_postponed = new_date is none
   if new_date is some(date) { fixture.date = date }
