@@ -2,6 +2,7 @@
 
 import time { Date }
 import ./competitions { Cause, Games }
+import ./fixtures { Fixture }
 
 pub table Card  | label: Str {
   yellow        | "yellow"
@@ -45,6 +46,8 @@ pub data Player {
 
 // Every team that the player is ever with.
 pub fn Player.teams(self) -> Set<Text> {
+  claim every day: Date { result.has(@team_on(day)) }
+
   var teams = Set.of(@transfers.map(transfer => transfer.team))
   teams.add(@first_team)
   teams
@@ -52,6 +55,7 @@ pub fn Player.teams(self) -> Set<Text> {
 
 // A transfer takes effect at the start of its day.
 pub fn Player.team_on(self, day: Date) -> Text {
+  claim never panics
   claim if @transfers.all(transfer => day < transfer.date) {
     result == @first_team
   } else {
@@ -64,4 +68,9 @@ pub fn Player.team_on(self, day: Date) -> Text {
 
   latest = @transfers.filter(transfer => transfer.date <= day).max_by(transfer => transfer.date)
   latest?.team else @first_team
+}
+
+// Whether the match is played, and by the team that the player is with on its day.
+pub spec fn Player.is_due_in(self, fixture: Fixture) -> Bool {
+  not fixture.is_postponed and fixture.involves(@team_on(fixture.date))
 }
