@@ -22,10 +22,14 @@ pub data Threshold {
 // The count at which a threshold is reached, after it has come round again this many times.
 spec fn Threshold.count_after(self, repeats: Int) -> Int { @cautions + repeats * (@repeat else 0) }
 
+// Whether the nth caution is one of those counts, and comes in time.
+pub spec fn Threshold.falls_on(self, nth: Int, day: Date) -> Bool {
+  day <= (@until else day) and any repeats in 0..nth { nth == @count_after(repeats) }
+}
+
 // Whether a player reaches this threshold by getting their nth caution on that day.
 pub fn Threshold.is_reached(self, nth: Cautions, day: Date) -> Bool {
-  claim result
-    == (day <= (@until else day) and any repeats in 0..nth { nth == @count_after(repeats) })
+  claim result == @falls_on(nth, day)
 
   spec runs = if @repeat is some(run) { (nth - @cautions) / run } else { 0 }
   prove @count_after(runs) == @cautions + runs * (@repeat else 0)
@@ -45,9 +49,18 @@ pub data Competition {
   reaches: List<Reach> = [],
 }
 
+// The longest ban of the thresholds that fall on the nth caution, if any do.
+pub spec fn Competition.price_of_caution(self, nth: Int, day: Date) -> Games? {
+  @thresholds
+    .filter(threshold => threshold.falls_on(nth, day))
+    .map(threshold => threshold.games)
+    .max()
+}
+
 // The ban for a player's nth caution, if it earns one. Where thresholds coincide, as "every 5" and
 // "10" do, it's the longest of theirs.
 pub fn Competition.ban_for_caution(self, nth: Cautions, day: Date) -> Games? {
+  claim result == @price_of_caution(nth, day)
   claim (result is not none) == @thresholds.any(threshold => threshold.is_reached(nth, day))
   claim if result is some(games) {
     @thresholds.any(threshold => threshold.is_reached(nth, day) and threshold.games == games)
@@ -70,12 +83,32 @@ pub spec fn Competition.is_served_in(self, cause: Cause, name: Text) -> Bool {
   name == @name or any reach in @reaches { reach.cause == cause and reach.competition == name }
 }
 
+// The competition's own name, and then each other that's given for this cause, once.
+pub spec fn reach_list(own: Text, reaches: [Reach], cause: Cause) -> List<Text> {
+  claim every name: Text {
+    result.has(name)
+      == (name == own
+        or any reach in reaches { reach.cause == cause and reach.competition == name })
+  }
+
+  last = reaches.last() else return [own]
+  names = reach_list(own, reaches[..reaches.size - 1], cause)
+  if last.cause == cause and not names.has(last.competition) {
+    names + [last.competition]
+  } else {
+    names
+  }
+}
+
 // The competitions in which a ban is served, beginning with this one.
 pub fn Competition.reach_of(self, cause: Cause) -> List<Text> {
+  claim result == reach_list(@name, @reaches, cause)
   claim every name: Text { result.has(name) == @is_served_in(cause, name) }
 
   var names: List<Text> = [@name]
-  for reach in @reaches {
+  for at, reach in @reaches {
+    invariant names == reach_list(@name, @reaches[..at], cause)
+
     if reach.cause == cause { names.push_unique(reach.competition) }
   }
 

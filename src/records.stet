@@ -4,6 +4,7 @@
 import time { Date }
 import ./competitions { Cause, Competition, Games }
 import ./fixtures { Fixture }
+import ./standings { Debt, Standing }
 
 pub type Count = Int where it >= 0
 
@@ -17,6 +18,10 @@ pub type Ban {
   pub readonly owed: Count,
 }
   claim @imposed == @served + @rescinded + @owed
+
+pub spec fn Ban.debt(self) -> Debt {
+  Debt { cause: @cause, earned_in: @earned_in, reach: @reach, imposed: @imposed, owed: @owed }
+}
 
 // Whether this ban keeps the player out of a match of their team.
 pub fn Ban.bars(self, fixture: Fixture) -> Bool {
@@ -56,6 +61,14 @@ pub type Record {
     }
   }
 
+pub spec fn Record.standing(self) -> Standing {
+  Standing {
+    debts: @bans.map(ban => ban.debt()),
+    missed: @absences.map(absence => absence.fixture),
+    cautions: SpecMap.of(@cautions),
+  }
+}
+
 pub fn Record.new() -> Record { Record {} }
 
 // How many cautions the player has accumulated in a competition.
@@ -63,6 +76,8 @@ pub fn Record.cautions_in(self, competition: Str) -> Count { @cautions.get(compe
 
 // The ban that one more caution would earn on that day, if any.
 pub fn Record.ban_for_next_caution(self, competition: Competition, day: Date) -> Games? {
+  claim result == @standing().price_of_caution(competition, day)
+
   competition.ban_for_caution(@cautions_in(competition.name) + 1, day)
 }
 
@@ -98,6 +113,7 @@ pub fn Record.caution(edit self, competition: Competition, fixture: Fixture) {
   }
 
   claim @bans[..(old @bans).size] == old @bans and @absences == old @absences
+  claim identical(@standing(), (old self).standing().after_caution(competition, fixture))
 
   if @ban_for_next_caution(competition, fixture.date) is some(games) {
     @impose(:cautions, fixture, games, competition.reach_of(:cautions))
@@ -113,6 +129,7 @@ pub fn Record.grant_amnesty(edit self, competition: Str) {
   }
 
   claim @bans == old @bans and @absences == old @absences
+  claim identical(@standing(), (old self).standing().after_amnesty(competition))
 
   @cautions[competition] = 0
 }
@@ -152,6 +169,8 @@ pub fn Record.serve(edit self, fixture: Fixture) -> Bool {
   }
 
   claim @bans.sum(ban => ban.owed) == (old @bans).sum(ban => ban.owed) - if result { 1 } else { 0 }
+  claim result == (old self).standing().bars(fixture)
+  claim identical(@standing(), (old self).standing().after_match(fixture))
 
   oldest = @bans.find_where(ban => ban.bars(fixture)) else return false
   edit ban = @bans[oldest]
@@ -175,6 +194,7 @@ pub fn Record.rescind(edit self, position: Size, games: Games?) {
   claim @bans[position].owed <= before.owed
   claim every other, ban in old @bans { other == position or @bans[other] == ban }
   claim identical(self, Record { ..old self, bans: @bans })
+  claim identical(@standing(), (old self).standing().reduced(position, games else before.owed))
 
   edit ban = @bans[position]
   taken = min(games else ban.owed, ban.owed)

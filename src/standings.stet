@@ -1,0 +1,75 @@
+// What a player's record means, for proofs. None of this is built. A Record is proved to change
+// just as its Standing does, which lets a proof compare the reports of two different days.
+
+import time { Date }
+import ./competitions { Cause, Competition, Games, reach_list }
+import ./fixtures { Fixture }
+import ./records { Count }
+
+pub spec data Debt { cause: Cause, earned_in: Fixture, reach: List<Text>, imposed: Int, owed: Int }
+
+pub spec data Standing {
+  debts: List<Debt>,  // one for each ban, oldest first
+  missed: List<Fixture>,
+  cautions: SpecMap<Text, Count>,  // by competition
+}
+
+pub spec fn Debt.bars(self, fixture: Fixture) -> Bool {
+  @owed > 0
+    and not fixture.is_postponed
+    and @reach.has(fixture.competition)
+    and @earned_in.date < fixture.date
+}
+
+pub spec fn Standing.bars(self, fixture: Fixture) -> Bool { @debts.any(debt => debt.bars(fixture)) }
+
+pub spec fn Standing.cautions_in(self, competition: Text) -> Int {
+  @cautions.get(competition) else 0
+}
+
+// Takes up to this many games off one debt.
+pub spec fn Standing.reduced(self, position: Int, games: Int) -> Standing {
+  require 0 <= position < @debts.size
+
+  debt = @debts[position]
+  Standing {
+    ..self,
+    debts: @debts.with_item_at(position, Debt { ..debt, owed: max(debt.owed - games, 0) }),
+  }
+}
+
+// After a match in which the player gets no card, whether or not they can play in it.
+pub spec fn Standing.after_match(self, fixture: Fixture) -> Standing {
+  oldest = @debts.find_where(debt => debt.bars(fixture)) else return self
+  Standing { ..@reduced(oldest, 1), missed: @missed + [fixture] }
+}
+
+pub spec fn Standing.after_amnesty(self, competition: Text) -> Standing {
+  Standing { ..self, cautions: @cautions.with_entry(competition, 0) }
+}
+
+pub spec fn Standing.with_ban(
+  self,
+  rules: Competition,
+  fixture: Fixture,
+  cause: Cause,
+  games: Int,
+) -> Standing {
+  reach = reach_list(rules.name, rules.reaches, cause)
+  Standing {
+    ..self,
+    debts: @debts + [Debt { cause, earned_in: fixture, reach, imposed: games, owed: games }],
+  }
+}
+
+// The ban that one more caution would earn on that day, if any.
+pub spec fn Standing.price_of_caution(self, rules: Competition, day: Date) -> Games? {
+  rules.price_of_caution(@cautions_in(rules.name) + 1, day)
+}
+
+pub spec fn Standing.after_caution(self, rules: Competition, fixture: Fixture) -> Standing {
+  count = min(@cautions_in(rules.name) + 1, Int.max_value())
+  counted = Standing { ..self, cautions: @cautions.with_entry(rules.name, count) }
+  games = @price_of_caution(rules, fixture.date) else return counted
+  counted.with_ban(rules, fixture, :cautions, games)
+}
