@@ -1,22 +1,57 @@
 // Where each player stands before kickoff on a given day.
 
 import time { Date }
+import ./courses { Course, count_before, earlier_come_first }
+import ./fixtures { Fixture }
 import ./forecasts { Forecast }
 import ./players { Player }
 import ./records { Record }
 import ./seasons { Season }
-import ./timelines { Calendar }
+import ./standings { clean_slate }
+import ./timelines { Calendar, Event }
 
 pub data Status { player: Text, team: Text, record: Record, forecast: Forecast }
+
+// Whether this is the status that the player's timeline gives on that day.
+pub spec fn Status.follows(
+  self,
+  calendar: Calendar,
+  player: Player,
+  events: [Event],
+  day: Date,
+) -> Bool {
+  present = Course { calendar, player, is_calm: false }.morning(clean_slate(), events, day)
+  @player == player.name and @team == player.team_on(day) and identical(@record.standing(), present)
+}
 
 // Returns a status for each player, in the order that they were added. It fails with a
 // `timelines.Conflict` if the season contradicts itself, even after that day.
 pub fn statuses(season: Season, day: Date) -> List<Status> {
+  claim if succeeds {
+    Calendar(season) succeeds and result.size == season.players.size
+  }
+
+  claim if succeeds {
+    every at, player in season.players.values() {
+      result[at].follows(Calendar(season), player, Calendar(season).events_of(player), day)
+    }
+  }
+
   calendar = Calendar(season)
   season.players.map((_, player) => status_of(calendar, player, day))
 }
 
 fn status_of(calendar: Calendar, player: Player, day: Date) -> Status {
+  proved require every fixture: Fixture {
+    if calendar.concerns(player, :fixture(fixture)) and player.bookings.has(fixture.id) {
+      not fixture.is_postponed
+    }
+  }
+
+  claim if succeeds {
+    result.follows(calendar, player, calendar.events_of(player), day)
+  }
+
   events = calendar.events_of(player)
   past = events.count(event => event.is_before_kickoff(day))
   var record = Record()

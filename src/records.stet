@@ -4,7 +4,7 @@
 import time { Date }
 import ./competitions { Cause, Competition, Games }
 import ./fixtures { Fixture }
-import ./standings { Debt, Standing }
+import ./standings { Debt, Standing, clean_slate }
 
 pub type Count = Int where it >= 0
 
@@ -69,7 +69,11 @@ pub spec fn Record.standing(self) -> Standing {
   }
 }
 
-pub fn Record.new() -> Record { Record {} }
+pub fn Record.new() -> Record {
+  claim identical(result.standing(), clean_slate())
+
+  Record {}
+}
 
 // How many cautions the player has accumulated in a competition.
 pub fn Record.cautions_in(self, competition: Str) -> Count { @cautions.get(competition) else 0 }

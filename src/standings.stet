@@ -4,6 +4,7 @@
 import time { Date }
 import ./competitions { Cause, Competition, Games, reach_list }
 import ./fixtures { Fixture }
+import ./players { Booking, Rescission }
 import ./records { Count }
 
 pub spec data Debt { cause: Cause, earned_in: Fixture, reach: List<Text>, imposed: Int, owed: Int }
@@ -72,4 +73,32 @@ pub spec fn Standing.after_caution(self, rules: Competition, fixture: Fixture) -
   counted = Standing { ..self, cautions: @cautions.with_entry(rules.name, count) }
   games = @price_of_caution(rules, fixture.date) else return counted
   counted.with_ban(rules, fixture, :cautions, games)
+}
+
+pub spec fn Standing.after_booking(
+  self,
+  rules: Competition,
+  fixture: Fixture,
+  booking: Booking,
+) -> Standing {
+  is_cautioned = booking.has_yellow and booking.dismissal != :second_yellow
+  cautioned = if is_cautioned { @after_caution(rules, fixture) } else { self }
+  match booking.dismissal {
+    none => cautioned
+    some(:second_yellow) =>
+      cautioned.with_ban(rules, fixture, :second_yellow, rules.second_yellow_games)
+    some(:red) => cautioned.with_ban(rules, fixture, :red, rules.red_games)
+  }
+}
+
+pub spec fn Standing.after_rescission(self, rescission: Rescission) -> Standing {
+  position = @debts.find_where(
+    debt => debt.earned_in.id == rescission.fixture and debt.cause == rescission.cause
+  ) else return self
+  @reduced(position, rescission.games else @debts[position].owed)
+}
+
+// A player's standing before anything has happened.
+pub spec fn clean_slate() -> Standing {
+  Standing { debts: [], missed: [], cautions: SpecMap<Text, Count>() }
 }

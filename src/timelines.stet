@@ -2,8 +2,9 @@
 
 import time { Date }
 import ./competitions { Cause, Competition }
+import ./courses { Course }
 import ./fixtures { Fixture, is_one_a_day }
-import ./players { Player, Rescission }
+import ./players { Booking, Player, Rescission }
 import ./records { Record }
 import ./seasons { Season }
 
@@ -285,7 +286,20 @@ fn Calendar.fixture_events(self, player: Player) -> List<Event> {
 }
 
 pub fn Calendar.replay(self, player: Player, events: [Event], edit record: Record) {
-  for event in events {
+  proved require every event in events {
+    if event is :fixture(fixture) {
+      not (fixture.is_postponed and player.bookings.has(fixture.id))
+    }
+  }
+
+  spec course = Course { calendar: self, player, is_calm: false }
+  claim if succeeds {
+    identical(record.standing(), course.after((old record).standing(), events))
+  }
+
+  for at, event in events {
+    invariant identical(record.standing(), course.after((old record).standing(), events[..at]))
+
     match event {
       :amnesty(_, competition) => record.grant_amnesty(competition)
       :rescission(rescission) => rescind(player, rescission, edit record)
@@ -295,6 +309,10 @@ pub fn Calendar.replay(self, player: Player, events: [Event], edit record: Recor
 }
 
 fn rescind(player: Player, rescission: Rescission, edit record: Record) {
+  claim if succeeds {
+    identical(record.standing(), (old record).standing().after_rescission(rescission))
+  }
+
   position = record.bans.find_where(ban => {
     ban.earned_in.id == rescission.fixture and ban.cause == rescission.cause
   }) else fail Conflict.no_such_ban(player.name, rescission)
@@ -303,6 +321,14 @@ fn rescind(player: Player, rescission: Rescission, edit record: Record) {
 }
 
 fn play(player: Player, fixture: Fixture, rules: Competition, edit record: Record) {
+  spec served = (old record).standing().after_match(fixture)
+  claim if succeeds {
+    identical(
+      record.standing(),
+      served.after_booking(rules, fixture, player.bookings.get(fixture.id) else Booking {}),
+    )
+  }
+
   booking = player.bookings.get(fixture.id) else {
     _ = record.serve(fixture)
     return
