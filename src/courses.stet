@@ -1,6 +1,7 @@
 // How a player's standing follows from their timeline, for proofs. None of this is built.
 
 import time { Date }
+import ./fixtures { Fixture }
 import ./players { Booking, Player, Rescission }
 import ./standings { Standing }
 import ./timelines { Calendar, Event, is_in_order }
@@ -50,4 +51,39 @@ pub proof fn earlier_come_first(events: [Event], day: Date) {
   }
 
   if events.size > 0 { earlier_come_first(events[..events.size - 1], day) }
+}
+
+// Nothing happens between the morning of a match and its kickoff.
+pub proof fn morning_lasts(
+  course: Course,
+  start: Standing,
+  events: [Event],
+  at: Int,
+  fixture: Fixture,
+) {
+  require is_in_order(events), 0 <= at < events.size
+  require events[at] == :fixture(fixture) and not fixture.is_postponed
+  claim count_before(events, fixture.date) <= at
+  claim identical(course.after(start, events[..at]), course.morning(start, events, fixture.date))
+
+  earlier_come_first(events, fixture.date)
+  from = count_before(events, fixture.date)
+  prove every between in from..at { events[between] is :fixture(other) and other.is_postponed }
+  postponed_change_nothing(course, start, events, from, at)
+}
+
+proof fn postponed_change_nothing(
+  course: Course,
+  start: Standing,
+  events: [Event],
+  from: Int,
+  to: Int,
+) {
+  require 0 <= from <= to <= events.size
+  require every at in from..to { events[at] is :fixture(fixture) and fixture.is_postponed }
+  claim identical(course.after(start, events[..to]), course.after(start, events[..from]))
+
+  if from < to {
+    postponed_change_nothing(course, start, events, from, to - 1)
+  }
 }

@@ -2,10 +2,12 @@
 
 import time { Date }
 import ./competitions { Competition, Games }
+import ./courses { Course, morning_lasts }
 import ./fixtures { Fixture }
 import ./players { Player }
 import ./records { Count, Record }
-import ./timelines { Calendar, Event }
+import ./standings { Standing }
+import ./timelines { Calendar, Event, is_in_order }
 
 pub type Availability = free | banned | postponed
 
@@ -40,6 +42,65 @@ pub fn Forecast.return_match(self) -> Upcoming? {
   if last.availability is :free { last } else { none }
 }
 
+// Whether the player misses a match on that day or later.
+pub spec fn Forecast.misses_any_from(self, day: Date) -> Bool {
+  any next in @matches { next.availability is :banned and day <= next.fixture.date }
+}
+
+// All that a forecast is made from.
+pub spec data Prospect { calendar: Calendar, player: Player, present: Standing, ahead: List<Event> }
+
+pub spec fn Prospect.has(self, fixture: Fixture) -> Bool { @ahead.has(:fixture(fixture)) }
+
+// The player's standing before kickoff on a later day, if all stays calm.
+pub spec fn Prospect.morning(self, day: Date) -> Standing {
+  opaque
+  Course { calendar: @calendar, player: @player, is_calm: true }.morning(@present, @ahead, day)
+}
+
+pub spec fn Prospect.availability(self, fixture: Fixture) -> Availability {
+  if fixture.is_postponed { return :postponed }
+  if @morning(fixture.date).bars(fixture) { :banned } else { :free }
+}
+
+// Whether the matches that are listed are right, and include all that the player misses.
+pub spec fn Prospect.confirms_matches(self, matches: [Upcoming]) -> Bool {
+  (every next in matches {
+    @has(next.fixture) and next.availability == @availability(next.fixture)
+  })
+    and every fixture: Fixture {
+      if @has(fixture) and @availability(fixture) is :banned {
+        any next in matches { next.fixture == fixture }
+      }
+    }
+}
+
+// Whether the return is the first match after all those that the player misses.
+pub spec fn Prospect.confirms_return(self, forecast: Forecast, back: Upcoming?) -> Bool {
+  if not forecast.matches.any(next => next.availability is :banned) { return back is none }
+  (if back is some(next) {
+    @has(next.fixture)
+      and not next.fixture.is_postponed
+      and not forecast.misses_any_from(next.fixture.date)
+  })
+    and every fixture: Fixture {
+      if @has(fixture) and not fixture.is_postponed and not forecast.misses_any_from(fixture.date) {
+        back is some(next) and next.fixture.date <= fixture.date
+      }
+    }
+}
+
+// Whether the matches that are played come in order of date, one to a day.
+spec fn is_chronological(matches: [Upcoming]) -> Bool {
+  every later, second in matches {
+    every earlier in 0..later {
+      matches[earlier].fixture.is_postponed
+        or second.fixture.is_postponed
+        or matches[earlier].fixture.date < second.fixture.date
+    }
+  }
+}
+
 // `present` is the player's record before kickoff on `day`, and `ahead` has their events from then.
 pub fn forecast(
   calendar: Calendar,
@@ -48,14 +109,42 @@ pub fn forecast(
   ahead: [Event],
   day: Date,
 ) -> Forecast {
+  proved require is_in_order(ahead)
+
+  spec prospect = Prospect { calendar, player, present: present.standing(), ahead }
+  claim prospect.confirms_matches(result.matches)
+  claim prospect.confirms_return(result, result.return_match())
+
+  spec calm = Course { calendar, player, is_calm: true }
   var record = copy present, matches = List<Upcoming>(), risks = List<Risk>()
   var with_next_match = Set<Text>()
-  for event in ahead {
+  for at, event in ahead {
+    invariant identical(record.standing(), calm.after(present.standing(), ahead[..at]))
+    invariant every next in matches {
+      ahead[..at].has(:fixture(next.fixture))
+        and next.availability == prospect.availability(next.fixture)
+    }
+
+    invariant every fixture: Fixture {
+      if ahead[..at].has(:fixture(fixture)) {
+        any next in matches { next.fixture == fixture }
+      }
+    }
+
+    invariant is_chronological(matches)
+
     match event {
       :amnesty(_, competition) => record.grant_amnesty(competition)
       :rescission(_) => {}
       :fixture(fixture) => {
+        prove if not fixture.is_postponed {
+          identical(record.standing(), prospect.morning(fixture.date))
+        } by {
+          morning_lasts(calm, present.standing(), ahead, at, fixture)
+        }
+
         availability = attend(fixture, edit record)
+        prove availability == prospect.availability(fixture)
         next = Upcoming { fixture, team: player.team_on(fixture.date), availability }
         if availability is :free and with_next_match.add(fixture.competition) {
           rules = calendar.competitions[fixture.competition]
@@ -77,6 +166,10 @@ pub fn forecast(
 }
 
 fn attend(fixture: Fixture, edit record: Record) -> Availability {
+  claim identical(record.standing(), (old record).standing().after_match(fixture))
+  claim (result is :banned) == (old record).standing().bars(fixture)
+  claim (result is :postponed) == fixture.is_postponed
+
   if record.serve(fixture) { return :banned }
   if fixture.is_postponed { :postponed } else { :free }
 }

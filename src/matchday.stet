@@ -3,7 +3,7 @@
 import time { Date }
 import ./courses { Course, count_before, earlier_come_first }
 import ./fixtures { Fixture }
-import ./forecasts { Forecast }
+import ./forecasts { Forecast, Prospect }
 import ./players { Player }
 import ./records { Record }
 import ./seasons { Season }
@@ -21,7 +21,12 @@ pub spec fn Status.follows(
   day: Date,
 ) -> Bool {
   present = Course { calendar, player, is_calm: false }.morning(clean_slate(), events, day)
-  @player == player.name and @team == player.team_on(day) and identical(@record.standing(), present)
+  prospect = Prospect { calendar, player, present, ahead: events[count_before(events, day)..] }
+  @player == player.name
+    and @team == player.team_on(day)
+    and identical(@record.standing(), present)
+    and prospect.confirms_matches(@forecast.matches)
+    and prospect.confirms_return(@forecast, @forecast.return_match())
 }
 
 // Returns a status for each player, in the order that they were added. It fails with a
