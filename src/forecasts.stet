@@ -90,6 +90,62 @@ pub spec fn Prospect.confirms_return(self, forecast: Forecast, back: Upcoming?) 
     }
 }
 
+spec fn Prospect.can_play(self, fixture: Fixture) -> Bool {
+  @has(fixture) and @availability(fixture) is :free
+}
+
+pub spec fn Prospect.can_play_in(self, competition: Text) -> Bool {
+  any fixture: Fixture { @can_play(fixture) and fixture.competition == competition }
+}
+
+// Whether this is the first match of its competition that the player can play.
+pub spec fn Prospect.is_next(self, fixture: Fixture) -> Bool {
+  @can_play(fixture) and every other: Fixture {
+    if @can_play(other) and other.competition == fixture.competition { fixture.date <= other.date }
+  }
+}
+
+// The ban for a yellow in that competition, on the morning of that day.
+pub spec fn Prospect.price(self, standing: Standing, competition: Text, day: Date) -> Games? {
+  standing.price_of_caution(try @calendar.competitions.get(competition), day)
+}
+
+// Whether a yellow in the match that the warning names, or today if it names none, earns that ban.
+pub spec fn Prospect.is_real(self, risk: Risk, today: Date) -> Bool {
+  fixture = risk.next?.fixture
+    else return not @can_play_in(risk.competition)
+      and risk.cautions > 0
+      and risk.cautions == @present.cautions_in(risk.competition)
+      and risk.games == @price(@present, risk.competition, today)
+
+  @is_next(fixture)
+    and risk.competition == fixture.competition
+    and risk.cautions == @morning(fixture.date).cautions_in(risk.competition)
+    and risk.games == @price(@morning(fixture.date), risk.competition, fixture.date)
+}
+
+// Whether there's a warning for this match, if a yellow in it would ban the player.
+pub spec fn Prospect.is_heeded(self, fixture: Fixture, risks: [Risk]) -> Bool {
+  @price(@morning(fixture.date), fixture.competition, fixture.date) is none
+    or any risk in risks { risk.next?.fixture == fixture }
+}
+
+// The same, for a competition in which the player has no match to play.
+pub spec fn Prospect.is_heeded_today(self, competition: Text, risks: [Risk], today: Date) -> Bool {
+  @present.cautions_in(competition) == 0
+    or @price(@present, competition, today) is none
+    or any risk in risks { risk.competition == competition }
+}
+
+// Whether each warning is real, and none is left out.
+pub spec fn Prospect.confirms_risks(self, risks: [Risk], today: Date) -> Bool {
+  (every risk in risks { @is_real(risk, today) })
+    and (every fixture: Fixture {
+      if @is_next(fixture) { @is_heeded(fixture, risks) }
+    })
+    and every name: Text { @can_play_in(name) or @is_heeded_today(name, risks, today) }
+}
+
 // Whether the matches that are played come in order of date, one to a day.
 spec fn is_chronological(matches: [Upcoming]) -> Bool {
   every later, second in matches {
@@ -114,6 +170,7 @@ pub fn forecast(
   spec prospect = Prospect { calendar, player, present: present.standing(), ahead }
   claim prospect.confirms_matches(result.matches)
   claim prospect.confirms_return(result, result.return_match())
+  claim prospect.confirms_risks(result.risks, day)
 
   spec calm = Course { calendar, player, is_calm: true }
   var record = copy present, matches = List<Upcoming>(), risks = List<Risk>()
@@ -132,6 +189,16 @@ pub fn forecast(
     }
 
     invariant is_chronological(matches)
+    invariant every name: Text {
+      with_next_match.has(name) == any next in matches {
+        next.availability is :free and next.fixture.competition == name
+      }
+    }
+
+    invariant every risk in risks { prospect.is_real(risk, day) }
+    invariant every next in matches {
+      if prospect.is_next(next.fixture) { prospect.is_heeded(next.fixture, risks) }
+    }
 
     match event {
       :amnesty(_, competition) => record.grant_amnesty(competition)
@@ -146,6 +213,8 @@ pub fn forecast(
         availability = attend(fixture, edit record)
         prove availability == prospect.availability(fixture)
         next = Upcoming { fixture, team: player.team_on(fixture.date), availability }
+        prove prospect.is_next(fixture)
+          == (availability is :free and not with_next_match.has(fixture.competition))
         if availability is :free and with_next_match.add(fixture.competition) {
           rules = calendar.competitions[fixture.competition]
           if risk_in(rules, record, fixture.date, next) is some(risk) { risks.push(risk) }
@@ -157,7 +226,17 @@ pub fn forecast(
   }
 
   // A cup's next round may not be drawn yet, and the cautions still stand.
+  prove every name: Text { with_next_match.has(name) == prospect.can_play_in(name) }
   for name, rules in calendar.competitions {
+    invariant every risk in risks { prospect.is_real(risk, day) }
+    invariant every fixture: Fixture {
+      if prospect.is_next(fixture) { prospect.is_heeded(fixture, risks) }
+    }
+
+    invariant every done: Text {
+      _rest.has(done) or with_next_match.has(done) or prospect.is_heeded_today(done, risks, day)
+    }
+
     if with_next_match.has(name) or present.cautions_in(name) == 0 { continue }
     if risk_in(rules, present, day, none) is some(risk) { risks.push(risk) }
   }

@@ -27,6 +27,7 @@ pub spec fn Status.follows(
     and identical(@record.standing(), present)
     and prospect.confirms_matches(@forecast.matches)
     and prospect.confirms_return(@forecast, @forecast.return_match())
+    and prospect.confirms_risks(@forecast.risks, day)
 }
 
 // Returns a status for each player, in the order that they were added. It fails with a
