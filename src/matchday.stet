@@ -20,6 +20,7 @@ pub spec fn Status.follows(
   events: [Event],
   day: Date,
 ) -> Bool {
+  opaque
   present = Course { calendar, player, is_calm: false }.morning(clean_slate(), events, day)
   prospect = Prospect { calendar, player, present, ahead: events[count_before(events, day)..] }
   @player == player.name
@@ -34,12 +35,13 @@ pub spec fn Status.follows(
 // `timelines.Conflict` if the season contradicts itself, even after that day.
 pub fn statuses(season: Season, day: Date) -> List<Status> {
   claim if succeeds {
-    Calendar(season) succeeds and result.size == season.players.size
+    Calendar(season) returns _ and result.size == season.players.size
   }
 
   claim if succeeds {
     every at, player in season.players.values() {
-      result[at].follows(Calendar(season), player, Calendar(season).events_of(player), day)
+      Calendar(season).events_of(player) returns _
+        and result[at].follows(Calendar(season), player, Calendar(season).events_of(player), day)
     }
   }
 
