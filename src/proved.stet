@@ -71,3 +71,97 @@ pub proof fn forecast_comes_true(
   forecast_holds_while_calm(timeline, day, later_day)
   forecast_holds_while_calm(timeline, later_day, later_day)
 }
+
+// Rule 7. The return is the team's first match after the last one that the player is to miss. It's
+// only left out if they miss none, or there's no such match.
+pub proof fn return_is_first_match_back(season: Season, player: Player, day: Date, status: Status) {
+  require is_reported(season, player, day, status)
+
+  spec forecast = status.forecast
+  claim if forecast.return_match()?.fixture is some(back) {
+    season.has_fixture(back)
+      and player.is_due_in(back)
+      and forecast.misses_any_from(day)
+      and not forecast.misses_any_from(back.date)
+  }
+
+  claim every _, fixture in season.fixtures {
+    if player.is_due_in(fixture)
+        and forecast.misses_any_from(day)
+        and not forecast.misses_any_from(fixture.date) {
+      forecast.return_match() is some(back) and back.fixture.date <= fixture.date
+    }
+  }
+
+  has_timeline(season, player, day, status)
+  timeline = timeline_of(season, player) else return
+  ahead_is_from_today(timeline, day)
+}
+
+// Rules 2 and 7. Each match that a forecast lists is the team's, and is on the date that it has
+// now. It's shown as postponed exactly when it is.
+pub proof fn forecast_lists_real_matches(
+  season: Season,
+  player: Player,
+  day: Date,
+  status: Status,
+) {
+  require is_reported(season, player, day, status)
+  claim every next in status.forecast.matches {
+    season.has_fixture(next.fixture)
+      and next.fixture.involves(player.team_on(next.fixture.date))
+      and day <= next.fixture.date
+      and (next.availability is :postponed) == next.fixture.is_postponed
+  }
+
+  has_timeline(season, player, day, status)
+  timeline = timeline_of(season, player) else return
+  ahead_is_from_today(timeline, day)
+}
+
+// Rules 2 and 4. A ban is only served by a match that the player's team of that day has played, on
+// the date that it has now. So a match that's moved serves nothing on its old date.
+pub proof fn only_played_matches_serve(season: Season, player: Player, day: Date, status: Status) {
+  require is_reported(season, player, day, status)
+  claim every absence in status.record.absences {
+    season.has_fixture(absence.fixture)
+      and player.is_due_in(absence.fixture)
+      and absence.fixture.date < day
+      and every _, fixture in season.fixtures {
+        fixture.id != absence.fixture.id or fixture == absence.fixture
+      }
+  }
+
+  has_timeline(season, player, day, status)
+  timeline = timeline_of(season, player) else return
+  missed_when_barred(timeline, day)
+  prove every absence in status.record.absences {
+    timeline.standing(day).missed.has(absence.fixture)
+  }
+}
+
+// Rule 4. Every later record has a game served on just the days when the player was said to be out.
+pub proof fn days_out_are_served(
+  season: Season,
+  player: Player,
+  day: Date,
+  status: Status,
+  later_day: Date,
+  later: Status,
+) {
+  require is_reported(season, player, day, status), is_reported(season, player, later_day, later)
+  require day < later_day
+  claim status.forecast.is_out_on(day)
+    == later.record.absences.any(absence => absence.fixture.date == day)
+
+  has_timeline(season, player, day, status)
+  has_timeline(season, player, later_day, later)
+  timeline = timeline_of(season, player) else return
+  out_when_barred(timeline, day, day, status)
+  forecast_holds_while_calm(timeline, day, day)
+  missed_when_barred(timeline, later_day)
+  prove every fixture: Fixture {
+    timeline.standing(later_day).missed.has(fixture)
+      == later.record.absences.any(absence => absence.fixture == fixture)
+  }
+}

@@ -126,3 +126,45 @@ proof fn courses_agree(timeline: Timeline, from: Int, to: Int) {
 
   if from < to { courses_agree(timeline, from, to - 1) }
 }
+
+proof fn missed_when_barred(timeline: Timeline, day: Date) {
+  require is_in_order(timeline.events)
+  claim every fixture: Fixture {
+    timeline.standing(day).missed.has(fixture)
+      == (timeline.events.has(:fixture(fixture))
+        and fixture.date < day
+        and timeline.standing(fixture.date).bars(fixture))
+  }
+
+  earlier_come_first(timeline.events, day)
+  missed_so_far(timeline, count_before(timeline.events, day))
+}
+
+proof fn missed_so_far(timeline: Timeline, count: Int) {
+  require is_in_order(timeline.events), 0 <= count <= timeline.events.size
+  claim every fixture: Fixture {
+    timeline.after(count).missed.has(fixture)
+      == (timeline.events[..count].has(:fixture(fixture))
+        and timeline.standing(fixture.date).bars(fixture))
+  }
+
+  if count == 0 { return }
+  missed_so_far(timeline, count - 1)
+  course = timeline.course(is_calm: false)
+  before = timeline.after(count - 1)
+  event = timeline.events[count - 1]
+  prove identical(timeline.after(count), course.step(before, event))
+  step_misses(course, before, event)
+  if event is :fixture(fixture) and not fixture.is_postponed {
+    morning_lasts(course, clean_slate(), timeline.events, count - 1, fixture)
+  }
+}
+
+proof fn step_misses(course: Course, before: Standing, event: Event) {
+  claim course.step(before, event).missed
+    == if event is :fixture(fixture) and before.bars(fixture) {
+      before.missed + [fixture]
+    } else {
+      before.missed
+    }
+}
