@@ -2,13 +2,14 @@
 // The `require` and `claim` lines are the rules. The lines after them are steps of the proof.
 
 import time { Date }
+import ./competitions { Cause, Competition, reach_list }
 import ./courses { Course, count_before, earlier_come_first, morning_lasts }
 import ./fixtures { Fixture }
 import ./forecasts { Prospect }
 import ./matchday { Status, statuses }
-import ./players { Player, Rescission }
+import ./players { Booking, Player, Rescission }
 import ./seasons { Season }
-import ./standings { Standing, clean_slate }
+import ./standings { Debt, Standing, clean_slate }
 import ./timelines { Calendar, Event, is_in_order }
 
 part proved/lemmas
@@ -164,4 +165,81 @@ pub proof fn days_out_are_served(
     timeline.standing(later_day).missed.has(fixture)
       == later.record.absences.any(absence => absence.fixture == fixture)
   }
+}
+
+// Whether these are the season's rules for the competition of this name.
+pub spec fn are_rules_of(season: Season, name: Text, rules: Competition) -> Bool {
+  rules.name == name and any _, listed in season.competitions { listed == rules }
+}
+
+// All the games that were imposed for this cause in that match.
+pub spec fn games_for(status: Status, fixture: Fixture, cause: Cause) -> Int {
+  status.record.bans.sum(ban => if ban.earned_in == fixture and ban.cause == cause {
+    ban.imposed
+  } else {
+    0
+  })
+}
+
+// Whether the player has a yellow in the match that isn't half of a sending-off.
+pub spec fn is_cautioned(player: Player, fixture: Fixture) -> Bool {
+  player.bookings.get(fixture.id) is some(booking)
+    and booking.has_yellow
+    and booking.dismissal != :second_yellow
+}
+
+// Nobody is banned without a card of their own in an earlier match. The ban is served in just the
+// competitions that the rules give for its cause.
+pub proof fn bans_come_from_cards(season: Season, player: Player, day: Date, status: Status) {
+  require is_reported(season, player, day, status)
+  claim every ban in status.record.bans {
+    season.has_fixture(ban.earned_in)
+      and ban.earned_in.date < day
+      and player.bookings.has(ban.earned_in.id)
+  }
+
+  claim every ban in status.record.bans {
+    every _, rules in season.competitions {
+      if rules.name == ban.earned_in.competition {
+        every name: Text { ban.reach.has(name) == rules.is_served_in(ban.cause, name) }
+      }
+    }
+  }
+
+  has_timeline(season, player, day, status)
+  timeline = timeline_of(season, player) else return
+  earlier_come_first(timeline.events, day)
+  debts_are_earned(timeline, count_before(timeline.events, day))
+  prove every at, ban in status.record.bans { timeline.standing(day).debts[at] == ban.debt() }
+}
+
+// From the day after a match, its cards have earned just what the rules say. `before` is the
+// player's status on the morning of the match.
+pub proof fn cards_earn_their_bans(
+  season: Season,
+  player: Player,
+  fixture: Fixture,
+  rules: Competition,
+  before: Status,
+  later_day: Date,
+  later: Status,
+) {
+  require season.has_fixture(fixture), are_rules_of(season, fixture.competition, rules)
+  require is_reported(season, player, fixture.date, before)
+  require is_reported(season, player, later_day, later), fixture.date < later_day
+
+  spec dismissal = player.bookings.get(fixture.id)?.dismissal
+  spec price = rules.price_of_caution(before.record.cautions_in(rules.name) + 1, fixture.date)
+  claim games_for(later, fixture, :red) == if dismissal == :red { rules.red_games } else { 0 }
+  claim games_for(later, fixture, :second_yellow)
+    == if dismissal == :second_yellow { rules.second_yellow_games } else { 0 }
+  claim games_for(later, fixture, :cautions)
+    == if is_cautioned(player, fixture) { price else 0 } else { 0 }
+
+  has_timeline(season, player, fixture.date, before)
+  has_timeline(season, player, later_day, later)
+  timeline = timeline_of(season, player) else return
+  games_as_earned(timeline, later_day, later, fixture, :red)
+  games_as_earned(timeline, later_day, later, fixture, :second_yellow)
+  games_as_earned(timeline, later_day, later, fixture, :cautions)
 }

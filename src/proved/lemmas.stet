@@ -57,6 +57,10 @@ spec fn timeline_of(season: Season, player: Player) -> Timeline? {
 
 proof fn has_timeline(season: Season, player: Player, day: Date, status: Status) {
   require is_reported(season, player, day, status)
+  claim every _, fixture in season.fixtures {
+    if player.bookings.has(fixture.id) { player.is_due_in(fixture) }
+  }
+
   claim timeline_of(season, player) is some(timeline)
     and timeline.is_from(season)
     and timeline.gives(day, status)
@@ -167,4 +171,119 @@ proof fn step_misses(course: Course, before: Standing, event: Event) {
     } else {
       before.missed
     }
+}
+
+spec fn Timeline.has_earned(self, count: Int, debt: Debt) -> Bool {
+  require 0 <= count <= @events.size
+
+  @events[..count].has(:fixture(debt.earned_in))
+    and @player.bookings.has(debt.earned_in.id)
+    and @calendar.competitions.get(debt.earned_in.competition) is some(rules)
+    and debt.reach == reach_list(rules.name, rules.reaches, debt.cause)
+}
+
+proof fn debts_are_earned(timeline: Timeline, count: Int) {
+  require 0 <= count <= timeline.events.size
+  claim every debt in timeline.after(count).debts { timeline.has_earned(count, debt) }
+
+  if count == 0 { return }
+  debts_are_earned(timeline, count - 1)
+  one_more(timeline, count)
+}
+
+proof fn one_more(timeline: Timeline, count: Int) {
+  require 0 < count <= timeline.events.size
+  claim identical(
+    timeline.after(count),
+    timeline.course(is_calm: false).step(timeline.after(count - 1), timeline.events[count - 1]),
+  )
+}
+
+spec fn imposed_for(debts: [Debt], fixture: Fixture, cause: Cause) -> Int {
+  debts.sum(debt => if debt.earned_in == fixture and debt.cause == cause {
+    debt.imposed
+  } else {
+    0
+  })
+}
+
+// The games that the player's cards in a match earn for this cause, given their standing before it.
+spec fn Timeline.earns(self, before: Standing, fixture: Fixture, cause: Cause) -> Int {
+  if fixture.is_postponed { return 0 }
+  booking = @player.bookings.get(fixture.id) else return 0
+  rules = @calendar.competitions.get(fixture.competition) else return 0
+  match cause {
+    :cautions => if is_cautioned(@player, fixture) {
+      before.price_of_caution(rules, fixture.date) else 0
+    } else {
+      0
+    }
+    :second_yellow => if booking.dismissal == :second_yellow {
+      rules.second_yellow_games
+    } else {
+      0
+    }
+    :red => if booking.dismissal == :red { rules.red_games } else { 0 }
+  }
+}
+
+proof fn games_as_earned(
+  timeline: Timeline,
+  day: Date,
+  status: Status,
+  fixture: Fixture,
+  cause: Cause,
+) {
+  require is_in_order(timeline.events),
+    identical(status.record.standing(), timeline.standing(day)),
+    fixture.date < day
+  claim games_for(status, fixture, cause)
+    == if timeline.events.has(:fixture(fixture)) {
+      timeline.earns(timeline.standing(fixture.date), fixture, cause)
+    } else {
+      0
+    }
+
+  earlier_come_first(timeline.events, day)
+  games_so_far(timeline, count_before(timeline.events, day), fixture, cause)
+  prove games_for(status, fixture, cause)
+    == imposed_for(status.record.standing().debts, fixture, cause)
+}
+
+proof fn games_so_far(timeline: Timeline, count: Int, fixture: Fixture, cause: Cause) {
+  require is_in_order(timeline.events), 0 <= count <= timeline.events.size
+  claim imposed_for(timeline.after(count).debts, fixture, cause)
+    == if timeline.events[..count].has(:fixture(fixture)) {
+      timeline.earns(timeline.standing(fixture.date), fixture, cause)
+    } else {
+      0
+    }
+
+  if count == 0 { return }
+  games_so_far(timeline, count - 1, fixture, cause)
+  one_more(timeline, count)
+  event = timeline.events[count - 1]
+  step_imposes(timeline, timeline.after(count - 1), event, fixture, cause)
+  if event == :fixture(fixture) and not fixture.is_postponed {
+    morning_lasts(
+      timeline.course(is_calm: false),
+      clean_slate(),
+      timeline.events,
+      count - 1,
+      fixture,
+    )
+    prove not timeline.events[..count - 1].has(:fixture(fixture))
+  }
+}
+
+proof fn step_imposes(
+  timeline: Timeline,
+  before: Standing,
+  event: Event,
+  fixture: Fixture,
+  cause: Cause,
+) {
+  claim imposed_for(timeline.course(is_calm: false).step(before, event).debts, fixture, cause)
+    == imposed_for(before.debts, fixture, cause)
+      + if event == :fixture(fixture) { timeline.earns(before, fixture, cause) } else { 0 }
 }
