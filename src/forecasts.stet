@@ -90,7 +90,7 @@ pub spec fn Prospect.confirms_return(self, forecast: Forecast, back: Upcoming?) 
     }
 }
 
-spec fn Prospect.can_play(self, fixture: Fixture) -> Bool {
+pub spec fn Prospect.can_play(self, fixture: Fixture) -> Bool {
   @has(fixture) and @availability(fixture) is :free
 }
 

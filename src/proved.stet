@@ -243,3 +243,120 @@ pub proof fn cards_earn_their_bans(
   games_as_earned(timeline, later_day, later, fixture, :second_yellow)
   games_as_earned(timeline, later_day, later, fixture, :cautions)
 }
+
+// Whether this is a match from `day` on, for which the status has the player available.
+pub spec fn can_play(
+  season: Season,
+  player: Player,
+  day: Date,
+  status: Status,
+  fixture: Fixture,
+) -> Bool {
+  season.has_fixture(fixture)
+    and player.is_due_in(fixture)
+    and day <= fixture.date
+    and not status.forecast.is_out_on(fixture.date)
+}
+
+// Whether it's the first such match of its competition.
+pub spec fn is_next_match(
+  season: Season,
+  player: Player,
+  day: Date,
+  status: Status,
+  fixture: Fixture,
+) -> Bool {
+  can_play(season, player, day, status, fixture) and every other: Fixture {
+    if can_play(season, player, day, status, other) and other.competition == fixture.competition {
+      fixture.date <= other.date
+    }
+  }
+}
+
+// Rule 6. A warning is about the next match of its competition that the player can play, and only
+// names none if there isn't one.
+pub proof fn warnings_name_the_next_match(
+  season: Season,
+  player: Player,
+  day: Date,
+  status: Status,
+) {
+  require is_reported(season, player, day, status)
+  claim every risk in status.forecast.risks {
+    match risk.next?.fixture {
+      some(fixture) => fixture.competition == risk.competition
+        and is_next_match(season, player, day, status, fixture)
+      none => every fixture: Fixture {
+        not (can_play(season, player, day, status, fixture)
+          and fixture.competition == risk.competition)
+      }
+    }
+  }
+
+  has_timeline(season, player, day, status)
+  timeline = timeline_of(season, player) else return
+  playable_as_forecast(season, timeline, day, status)
+}
+
+// Rule 6. If all is calm until that match and the player then gets a yellow, it bans them exactly
+// when they were warned, and for as many games as the warning said.
+pub proof fn warning_comes_true(
+  season: Season,
+  player: Player,
+  day: Date,
+  status: Status,
+  fixture: Fixture,
+  later_day: Date,
+  later: Status,
+) {
+  require is_reported(season, player, day, status),
+    is_next_match(season, player, day, status, fixture)
+  require is_calm(season, player, day, fixture.date), is_cautioned(player, fixture)
+  require is_reported(season, player, later_day, later), fixture.date < later_day
+
+  spec games = games_for(later, fixture, :cautions)
+  claim (games > 0) == any risk in status.forecast.risks { risk.next?.fixture == fixture }
+  claim every risk in status.forecast.risks {
+    if risk.next?.fixture == fixture { risk.games == games }
+  }
+
+  has_timeline(season, player, day, status)
+  has_timeline(season, player, later_day, later)
+  timeline = timeline_of(season, player) else return
+  playable_as_forecast(season, timeline, day, status)
+  prove timeline.prospect(day).is_next(fixture)
+  forecast_holds_while_calm(timeline, day, fixture.date)
+  games_as_earned(timeline, later_day, later, fixture, :cautions)
+  prove games
+    == (timeline.prospect(day)
+        .price(timeline.standing(fixture.date), fixture.competition, fixture.date)
+      else 0)
+}
+
+// Rule 6. With no match to play in a competition, a player who has yellows in it is warned exactly
+// when one more today would ban them.
+pub proof fn warned_with_no_match(
+  season: Season,
+  player: Player,
+  day: Date,
+  status: Status,
+  rules: Competition,
+) {
+  require is_reported(season, player, day, status), are_rules_of(season, rules.name, rules)
+  require every fixture: Fixture {
+    not (can_play(season, player, day, status, fixture) and fixture.competition == rules.name)
+  }
+
+  spec cautions = status.record.cautions_in(rules.name)
+  spec price = rules.price_of_caution(cautions + 1, day)
+  claim (cautions > 0 and price is not none)
+    == any risk in status.forecast.risks { risk.competition == rules.name }
+  claim every risk in status.forecast.risks {
+    if risk.competition == rules.name { risk.games == price }
+  }
+
+  has_timeline(season, player, day, status)
+  timeline = timeline_of(season, player) else return
+  playable_as_forecast(season, timeline, day, status)
+  prove not timeline.prospect(day).can_play_in(rules.name)
+}

@@ -287,3 +287,22 @@ proof fn step_imposes(
     == imposed_for(before.debts, fixture, cause)
       + if event == :fixture(fixture) { timeline.earns(before, fixture, cause) } else { 0 }
 }
+
+proof fn playable_as_forecast(season: Season, timeline: Timeline, day: Date, status: Status) {
+  require timeline.is_from(season), timeline.prospect(day).confirms_matches(status.forecast.matches)
+  claim every fixture: Fixture {
+    can_play(season, timeline.player, day, status, fixture)
+      == timeline.prospect(day).can_play(fixture)
+  }
+
+  ahead_is_from_today(timeline, day)
+  prove every one: Fixture {
+    every other: Fixture {
+      if timeline.events.has(:fixture(one))
+          and timeline.events.has(:fixture(other))
+          and one.coincides_with(other) {
+        one == other
+      }
+    }
+  }
+}
