@@ -360,3 +360,35 @@ pub proof fn warned_with_no_match(
   playable_as_forecast(season, timeline, day, status)
   prove not timeline.prospect(day).can_play_in(rules.name)
 }
+
+// Whether the player has had a caution in this match of that competition, with no amnesty since.
+pub spec fn still_stands(player: Player, day: Date, rules: Competition, fixture: Fixture) -> Bool {
+  fixture.competition == rules.name
+    and is_cautioned(player, fixture)
+    and fixture.date < day
+    and not rules.amnesties.any(amnesty => fixture.date < amnesty <= day)
+}
+
+// Rule 5. A player's count is their cautions in that competition since its last amnesty.
+pub proof fn cautions_count_since_amnesty(
+  season: Season,
+  player: Player,
+  day: Date,
+  status: Status,
+  rules: Competition,
+) {
+  require is_reported(season, player, day, status), are_rules_of(season, rules.name, rules)
+  claim status.record.cautions_in(rules.name)
+    == season.fixtures.values().count(fixture => still_stands(player, day, rules, fixture))
+
+  has_timeline(season, player, day, status)
+  timeline = timeline_of(season, player) else return
+  fixtures = season.fixtures.values()
+  count = count_before(timeline.events, day)
+  cautions_so_far(timeline, count, fixtures, rules.name)
+  prove every fixture in fixtures {
+    timeline.still_counts(count, fixture, rules.name) == still_stands(player, day, rules, fixture)
+  } by {
+    counts_until_amnesty(season, timeline, day, rules, fixture)
+  }
+}

@@ -15,6 +15,11 @@ spec fn Timeline.is_from(self, season: Season) -> Bool {
     and (every asked: Rescission {
       @events.has(:rescission(asked)) == @player.rescissions.has(asked)
     })
+    and (every day: Date {
+      every name: Text {
+        @events.has(:amnesty(day, name)) == @calendar.grants(name, day)
+      }
+    })
     and every _, rules in season.competitions { @calendar.competitions.get(rules.name) == rules }
 }
 
@@ -304,5 +309,106 @@ proof fn playable_as_forecast(season: Season, timeline: Timeline, day: Date, sta
         one == other
       }
     }
+  }
+}
+
+// Whether, after this many events, the player has had a caution in this match that no amnesty
+// cleared.
+spec fn Timeline.still_counts(self, count: Int, fixture: Fixture, name: Text) -> Bool {
+  require 0 <= count <= @events.size
+
+  fixture.competition == name
+    and not fixture.is_postponed
+    and is_cautioned(@player, fixture)
+    and @events[..count].has(:fixture(fixture))
+    and not @events[..count].any(
+      event => event is :amnesty(date, cleared) and cleared == name and fixture.date < date
+    )
+}
+
+proof fn cautions_so_far(timeline: Timeline, count: Int, fixtures: [Fixture], name: Text) {
+  require is_in_order(timeline.events), 0 <= count <= timeline.events.size
+  require timeline.calendar.competitions.has(name)
+  require fixtures.all_distinct(fixture => fixture.id), fixtures.size < Int.max_value()
+  require every event in timeline.events {
+    if event is :fixture(fixture) { fixtures.has(fixture) }
+  }
+
+  claim timeline.after(count).cautions_in(name)
+    == fixtures.count(fixture => timeline.still_counts(count, fixture, name))
+
+  if count == 0 { return }
+  cautions_so_far(timeline, count - 1, fixtures, name)
+  one_more(timeline, count)
+  event = timeline.events[count - 1]
+  step_counts(timeline, timeline.after(count - 1), event, name)
+  if event is :amnesty(_, cleared) and cleared == name {
+    prove every fixture in fixtures { not timeline.still_counts(count, fixture, name) }
+  } else if event is :fixture(played) and fixtures.find(played) is some(at) {
+    prove every other, fixture in fixtures {
+      other == at
+        or timeline.still_counts(count, fixture, name)
+          == timeline.still_counts(count - 1, fixture, name)
+    }
+
+    prove not timeline.still_counts(count - 1, played, name)
+    prove timeline.still_counts(count, played, name)
+      == (played.competition == name
+        and not played.is_postponed
+        and is_cautioned(timeline.player, played))
+    count_differs_at(
+      fixtures,
+      at,
+      fixture => timeline.still_counts(count, fixture, name),
+      fixture => timeline.still_counts(count - 1, fixture, name),
+    )
+  } else {
+    prove every fixture in fixtures {
+      timeline.still_counts(count, fixture, name) == timeline.still_counts(count - 1, fixture, name)
+    }
+  }
+}
+
+proof fn step_counts(timeline: Timeline, before: Standing, event: Event, name: Text) {
+  require timeline.calendar.competitions.has(name)
+  claim timeline.course(is_calm: false).step(before, event).cautions_in(name) == match event {
+    :amnesty(_, cleared) if cleared == name => 0
+    :fixture(fixture)
+      if fixture.competition == name
+        and not fixture.is_postponed
+        and is_cautioned(timeline.player, fixture) =>
+          min(before.cautions_in(name) + 1, Int.max_value())
+    else => before.cautions_in(name)
+  }
+}
+
+proof fn counts_until_amnesty(
+  season: Season,
+  timeline: Timeline,
+  day: Date,
+  rules: Competition,
+  fixture: Fixture,
+) {
+  require timeline.is_from(season),
+    are_rules_of(season, rules.name, rules),
+    season.has_fixture(fixture)
+  require if timeline.player.bookings.has(fixture.id) { timeline.player.is_due_in(fixture) }
+
+  spec count = count_before(timeline.events, day)
+  claim timeline.still_counts(count, fixture, rules.name)
+    == still_stands(timeline.player, day, rules, fixture)
+
+  earlier_come_first(timeline.events, day)
+  past = timeline.events[..count]
+  prove every event: Event {
+    past.has(event) == (timeline.events.has(event) and event.is_before_kickoff(day))
+  }
+
+  prove every date: Date {
+    past.has(:amnesty(date, rules.name)) == (rules.amnesties.has(date) and date <= day)
+  }
+
+  prove if is_cautioned(timeline.player, fixture) {
+    past.has(:fixture(fixture)) == (fixture.date < day)
   }
 }
