@@ -392,3 +392,20 @@ pub proof fn cautions_count_since_amnesty(
     counts_until_amnesty(season, timeline, day, rules, fixture)
   }
 }
+
+// Rules 1 and 5. A game is only let off by a rescission of that very ban, once its day has come. So
+// no amnesty, transfer or postponement shortens a ban.
+pub proof fn only_appeals_lift_games(season: Season, player: Player, day: Date, status: Status) {
+  require is_reported(season, player, day, status)
+  claim every ban in status.record.bans {
+    ban.owed == ban.imposed - ban.served or any appeal in player.rescissions {
+      appeal.fixture == ban.earned_in.id and appeal.cause == ban.cause and appeal.date <= day
+    }
+  }
+
+  has_timeline(season, player, day, status)
+  timeline = timeline_of(season, player) else return
+  earlier_come_first(timeline.events, day)
+  lifted_by_appeal(timeline, count_before(timeline.events, day))
+  prove every at, ban in status.record.bans { timeline.standing(day).debts[at] == ban.debt() }
+}

@@ -20,7 +20,14 @@ pub type Ban {
   claim @imposed == @served + @rescinded + @owed
 
 pub spec fn Ban.debt(self) -> Debt {
-  Debt { cause: @cause, earned_in: @earned_in, reach: @reach, imposed: @imposed, owed: @owed }
+  Debt {
+    cause: @cause,
+    earned_in: @earned_in,
+    reach: @reach,
+    imposed: @imposed,
+    rescinded: @rescinded,
+    owed: @owed,
+  }
 }
 
 // Whether this ban keeps the player out of a match of their team.
@@ -198,7 +205,7 @@ pub fn Record.rescind(edit self, position: Size, games: Games?) {
   claim @bans[position].owed <= before.owed
   claim every other, ban in old @bans { other == position or @bans[other] == ban }
   claim identical(self, Record { ..old self, bans: @bans })
-  claim identical(@standing(), (old self).standing().reduced(position, games else before.owed))
+  claim identical(@standing(), (old self).standing().after_lifting(position, games))
 
   edit ban = @bans[position]
   taken = min(games else ban.owed, ban.owed)

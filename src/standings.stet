@@ -7,7 +7,14 @@ import ./fixtures { Fixture }
 import ./players { Booking, Rescission }
 import ./records { Count }
 
-pub spec data Debt { cause: Cause, earned_in: Fixture, reach: List<Text>, imposed: Int, owed: Int }
+pub spec data Debt {
+  cause: Cause,
+  earned_in: Fixture,
+  reach: List<Text>,
+  imposed: Int,
+  rescinded: Int,
+  owed: Int,
+}
 
 pub spec data Standing {
   debts: List<Debt>,  // one for each ban, oldest first
@@ -28,21 +35,21 @@ pub spec fn Standing.cautions_in(self, competition: Text) -> Int {
   @cautions.get(competition) else 0
 }
 
-// Takes up to this many games off one debt.
-pub spec fn Standing.reduced(self, position: Int, games: Int) -> Standing {
+// Rescinds up to this many games of one debt, or all that's owed if that's none.
+pub spec fn Standing.after_lifting(self, position: Int, games: Games?) -> Standing {
   require 0 <= position < @debts.size
 
   debt = @debts[position]
-  Standing {
-    ..self,
-    debts: @debts.with_item_at(position, Debt { ..debt, owed: max(debt.owed - games, 0) }),
-  }
+  lifted = min(games else debt.owed, debt.owed)
+  lighter = Debt { ..debt, rescinded: debt.rescinded + lifted, owed: debt.owed - lifted }
+  Standing { ..self, debts: @debts.with_item_at(position, lighter) }
 }
 
 // After a match in which the player gets no card, whether or not they can play in it.
 pub spec fn Standing.after_match(self, fixture: Fixture) -> Standing {
   oldest = @debts.find_where(debt => debt.bars(fixture)) else return self
-  Standing { ..@reduced(oldest, 1), missed: @missed + [fixture] }
+  lighter = Debt { ..@debts[oldest], owed: @debts[oldest].owed - 1 }
+  Standing { ..self, debts: @debts.with_item_at(oldest, lighter), missed: @missed + [fixture] }
 }
 
 pub spec fn Standing.after_amnesty(self, competition: Text) -> Standing {
@@ -57,10 +64,8 @@ pub spec fn Standing.with_ban(
   games: Int,
 ) -> Standing {
   reach = reach_list(rules.name, rules.reaches, cause)
-  Standing {
-    ..self,
-    debts: @debts + [Debt { cause, earned_in: fixture, reach, imposed: games, owed: games }],
-  }
+  debt = Debt { cause, earned_in: fixture, reach, imposed: games, rescinded: 0, owed: games }
+  Standing { ..self, debts: @debts + [debt] }
 }
 
 // The ban that one more caution would earn on that day, if any.
@@ -69,6 +74,7 @@ pub spec fn Standing.price_of_caution(self, rules: Competition, day: Date) -> Ga
 }
 
 pub spec fn Standing.after_caution(self, rules: Competition, fixture: Fixture) -> Standing {
+  // The code would panic sooner than pass this limit, which only gives the spec a value there.
   count = min(@cautions_in(rules.name) + 1, Int.max_value())
   counted = Standing { ..self, cautions: @cautions.with_entry(rules.name, count) }
   games = @price_of_caution(rules, fixture.date) else return counted
@@ -95,7 +101,7 @@ pub spec fn Standing.after_rescission(self, rescission: Rescission) -> Standing 
   position = @debts.find_where(
     debt => debt.earned_in.id == rescission.fixture and debt.cause == rescission.cause
   ) else return self
-  @reduced(position, rescission.games else @debts[position].owed)
+  @after_lifting(position, rescission.games)
 }
 
 // A player's standing before anything has happened.

@@ -412,3 +412,18 @@ proof fn counts_until_amnesty(
     past.has(:fixture(fixture)) == (fixture.date < day)
   }
 }
+
+proof fn lifted_by_appeal(timeline: Timeline, count: Int) {
+  require 0 <= count <= timeline.events.size
+  claim every debt in timeline.after(count).debts {
+    debt.rescinded == 0 or any event in timeline.events[..count] {
+      event is :rescission(appeal)
+        and appeal.fixture == debt.earned_in.id
+        and appeal.cause == debt.cause
+    }
+  }
+
+  if count == 0 { return }
+  lifted_by_appeal(timeline, count - 1)
+  one_more(timeline, count)
+}
