@@ -106,9 +106,7 @@ pub fn Competition.reach_of(self, cause: Cause) -> List<Text> {
   claim every name: Text { result.has(name) == @is_served_in(cause, name) }
 
   var names: List<Text> = [@name]
-  for at, reach in @reaches {
-    invariant names == reach_list(@name, @reaches[..at], cause)
-
+  for reach in @reaches {
     if reach.cause == cause { names.push_unique(reach.competition) }
   }
 

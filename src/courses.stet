@@ -68,7 +68,6 @@ pub proof fn morning_lasts(
 
   earlier_come_first(events, fixture.date)
   from = count_before(events, fixture.date)
-  prove every between in from..at { events[between] is :fixture(other) and other.is_postponed }
   postponed_change_nothing(course, start, events, from, at)
 }
 

@@ -229,10 +229,6 @@ pub fn forecast(
   prove every name: Text { with_next_match.has(name) == prospect.can_play_in(name) }
   for name, rules in calendar.competitions {
     invariant every risk in risks { prospect.is_real(risk, day) }
-    invariant every fixture: Fixture {
-      if prospect.is_next(fixture) { prospect.is_heeded(fixture, risks) }
-    }
-
     invariant every done: Text {
       _rest.has(done) or with_next_match.has(done) or prospect.is_heeded_today(done, risks, day)
     }

@@ -1,7 +1,7 @@
 // Where each player stands before kickoff on a given day.
 
 import time { Date }
-import ./courses { Course, count_before, earlier_come_first }
+import ./courses { Course, count_before }
 import ./fixtures { Fixture }
 import ./forecasts { Forecast, Prospect }
 import ./players { Player }
@@ -46,7 +46,13 @@ pub fn statuses(season: Season, day: Date) -> List<Status> {
   }
 
   calendar = Calendar(season)
-  season.players.map((_, player) => status_of(calendar, player, day))
+  all = season.players.map((_, player) => status_of(calendar, player, day))
+  prove every at, player in season.players.values() {
+    calendar.events_of(player) returns _
+      and all[at].follows(calendar, player, calendar.events_of(player), day)
+  }
+
+  all
 }
 
 fn status_of(calendar: Calendar, player: Player, day: Date) -> Status {
@@ -57,7 +63,8 @@ fn status_of(calendar: Calendar, player: Player, day: Date) -> Status {
   }
 
   claim if succeeds {
-    result.follows(calendar, player, calendar.events_of(player), day)
+    calendar.events_of(player) returns _
+      and result.follows(calendar, player, calendar.events_of(player), day)
   }
 
   events = calendar.events_of(player)

@@ -136,9 +136,6 @@ pub proof fn only_played_matches_serve(season: Season, player: Player, day: Date
   has_timeline(season, player, day, status)
   timeline = timeline_of(season, player) else return
   missed_when_barred(timeline, day)
-  prove every absence in status.record.absences {
-    timeline.standing(day).missed.has(absence.fixture)
-  }
 }
 
 // Rule 4. Every later record has a game served on just the days when the player was said to be out.
@@ -324,13 +321,8 @@ pub proof fn warning_comes_true(
   has_timeline(season, player, later_day, later)
   timeline = timeline_of(season, player) else return
   playable_as_forecast(season, timeline, day, status)
-  prove timeline.prospect(day).is_next(fixture)
   forecast_holds_while_calm(timeline, day, fixture.date)
   games_as_earned(timeline, later_day, later, fixture, :cautions)
-  prove games
-    == (timeline.prospect(day)
-        .price(timeline.standing(fixture.date), fixture.competition, fixture.date)
-      else 0)
 }
 
 // Rule 6. With no match to play in a competition, a player who has yellows in it is warned exactly

@@ -213,20 +213,9 @@ pub fn Calendar.events_of(self, player: Player) -> List<Event> {
   claim is_in_order(result)
 
   var events = player.rescissions.map(rescission => Event.rescission(rescission))
-  prove every event: Event {
-    events.has(event) == (event is :rescission(_) and @concerns(player, event))
-  }
-
   events.append(@amnesty_events())
-  prove every event: Event {
-    events.has(event) == (event is not :fixture(_) and @concerns(player, event))
-  }
-
   events.append(@fixture_events(player))
-  prove every event: Event { events.has(event) == @concerns(player, event) }
-  prove has_one_match_a_day(events)
   events.sort_by(event => event.when())
-  prove has_one_match_a_day(events)
   events
 }
 
@@ -298,6 +287,7 @@ pub fn Calendar.replay(self, player: Player, events: [Event], edit record: Recor
   }
 
   for at, event in events {
+    // The record keeps step with the course, an event at a time.
     invariant identical(record.standing(), course.after((old record).standing(), events[..at]))
 
     match event {

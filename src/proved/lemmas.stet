@@ -118,11 +118,8 @@ proof fn forecast_holds_while_calm(timeline: Timeline, day: Date, later: Date) {
   earlier_come_first(events, later)
   from = count_before(events, day)
   to = count_before(events, later)
-  prove from <= to
   prove count_before(events[..from], later) == from
-  prove count_before(events[from..], later) == to - from
   courses_agree(timeline, from, to)
-  prove events[from..][..to - from] == events[from..to]
 }
 
 proof fn courses_agree(timeline: Timeline, from: Int, to: Int) {
@@ -162,7 +159,6 @@ proof fn missed_so_far(timeline: Timeline, count: Int) {
   course = timeline.course(is_calm: false)
   before = timeline.after(count - 1)
   event = timeline.events[count - 1]
-  prove identical(timeline.after(count), course.step(before, event))
   step_misses(course, before, event)
   if event is :fixture(fixture) and not fixture.is_postponed {
     morning_lasts(course, clean_slate(), timeline.events, count - 1, fixture)
@@ -193,15 +189,6 @@ proof fn debts_are_earned(timeline: Timeline, count: Int) {
 
   if count == 0 { return }
   debts_are_earned(timeline, count - 1)
-  one_more(timeline, count)
-}
-
-proof fn one_more(timeline: Timeline, count: Int) {
-  require 0 < count <= timeline.events.size
-  claim identical(
-    timeline.after(count),
-    timeline.course(is_calm: false).step(timeline.after(count - 1), timeline.events[count - 1]),
-  )
 }
 
 spec fn imposed_for(debts: [Debt], fixture: Fixture, cause: Cause) -> Int {
@@ -266,7 +253,6 @@ proof fn games_so_far(timeline: Timeline, count: Int, fixture: Fixture, cause: C
 
   if count == 0 { return }
   games_so_far(timeline, count - 1, fixture, cause)
-  one_more(timeline, count)
   event = timeline.events[count - 1]
   step_imposes(timeline, timeline.after(count - 1), event, fixture, cause)
   if event == :fixture(fixture) and not fixture.is_postponed {
@@ -339,7 +325,10 @@ proof fn cautions_so_far(timeline: Timeline, count: Int, fixtures: [Fixture], na
 
   if count == 0 { return }
   cautions_so_far(timeline, count - 1, fixtures, name)
-  one_more(timeline, count)
+  prove identical(
+    timeline.after(count),
+    timeline.course(is_calm: false).step(timeline.after(count - 1), timeline.events[count - 1]),
+  )
   event = timeline.events[count - 1]
   step_counts(timeline, timeline.after(count - 1), event, name)
   if event is :amnesty(_, cleared) and cleared == name {
@@ -351,17 +340,10 @@ proof fn cautions_so_far(timeline: Timeline, count: Int, fixtures: [Fixture], na
           == timeline.still_counts(count - 1, fixture, name)
     }
 
-    prove not timeline.still_counts(count - 1, played, name)
     prove timeline.still_counts(count, played, name)
       == (played.competition == name
         and not played.is_postponed
         and is_cautioned(timeline.player, played))
-    count_differs_at(
-      fixtures,
-      at,
-      fixture => timeline.still_counts(count, fixture, name),
-      fixture => timeline.still_counts(count - 1, fixture, name),
-    )
   } else {
     prove every fixture in fixtures {
       timeline.still_counts(count, fixture, name) == timeline.still_counts(count - 1, fixture, name)
@@ -425,5 +407,4 @@ proof fn lifted_by_appeal(timeline: Timeline, count: Int) {
 
   if count == 0 { return }
   lifted_by_appeal(timeline, count - 1)
-  one_more(timeline, count)
 }
