@@ -3,8 +3,9 @@
 import time { Date }
 import ./courses { Course, count_before }
 import ./fixtures { Fixture }
-import ./forecasts { Forecast, Prospect }
+import ./forecasts { Forecast }
 import ./players { Player }
+import ./prospects { Prospect }
 import ./records { Record }
 import ./seasons { Season }
 import ./standings { clean_slate }

@@ -5,9 +5,9 @@ import time { Date }
 import ./competitions { Cause, Competition, reach_list }
 import ./courses { Course, count_before, earlier_come_first, morning_lasts }
 import ./fixtures { Fixture }
-import ./forecasts { Prospect }
 import ./matchday { Status, statuses }
 import ./players { Booking, Player, Rescission }
+import ./prospects { Prospect }
 import ./seasons { Season }
 import ./standings { Debt, Standing, clean_slate }
 import ./timelines { Calendar, Event, is_in_order }
