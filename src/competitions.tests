@@ -18,6 +18,7 @@ test "the longest ban applies where thresholds coincide" {
   ten = Threshold { cautions: 10, games: 2 }
   expect bans_under([every_five, ten]) == [0, 0, 0, 0, 1, 0, 0, 0, 0, 2]
   expect bans_under([ten, every_five]) == [0, 0, 0, 0, 1, 0, 0, 0, 0, 2]
+  expect bans_under([every_five, every_five, ten]) == [0, 0, 0, 0, 1, 0, 0, 0, 0, 2]
 }
 
 test "a threshold can be reached on its last day, and not after" {

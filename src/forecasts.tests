@@ -68,3 +68,10 @@ test "there's no risk if an amnesty or the threshold's last day comes before tha
   season.add_amnesty("League", january(9))
   expect for_ana(season, 3).warnings() == []
 }
+
+test "with no match left, a warning stands until the day of an amnesty" {
+  var season = on_one_of_two_yellows()
+  season.add_amnesty("League", january(28))
+  expect for_ana(season, 27).warnings() == ["League unscheduled"]
+  expect for_ana(season, 28).warnings() == []
+}
