@@ -82,23 +82,46 @@ test "a red card rules Ana out of the next match" {
 ```
 
 ## What's proved, and what's tested
-Proved of every player's record (src/records.stet):
+**Proved of what `matchday.statuses` returns,** for every season that it accepts, every player and
+every day (src/proved.stet):
+- A player is out exactly when their team of that day plays, and they owe a game of an earlier ban
+  that reaches the competition. Later records have a game served on just those days.
+- A ban is only served by a match of their team that has been played, on the date that it has now.
+  So a postponed match serves nothing, and one that's moved serves nothing on its old date.
+- Nobody is banned without a card of their own. Each card earns just the games that the rules give,
+  and its ban reaches just the competitions that they give for its cause.
+- A player's count is their cautions in that competition since its last amnesty. A game is only let
+  off by a rescission of that very ban, so an amnesty lifts none.
+- Until their next card or rescission, a player is out on just the days that were forecast. The
+  return is their team's first match after the last of those.
+- A warning is about the next match of its competition that the player can play. If they get no card
+  or rescission before it, a yellow in it bans them exactly when they were warned, and for the games
+  that the warning said. With no such match, a player with yellows is warned exactly when one more
+  that day would ban them.
+
+**Proved of the parts:**
 - Each ban's games imposed equal its games served, rescinded and still owed, and each game served is
   a match on the player's list of absences.
-- A fixture that's marked as postponed serves no ban.
-- No two games are served on one day, so one match serves at most one. This rests on matches coming
-  in date order, which is checked on every call.
-- Any other match that the record is given keeps the player out exactly when they owe a game of an
-  earlier ban that reaches its competition, and then it serves the first such ban in the queue.
-- An amnesty clears that competition's cautions, and changes no other cautions and no ban.
-- A rescission takes the games asked for, or all that are owed if that's fewer, from just that ban.
-- A caution adds a ban exactly when the rule behind "one booking away" says that it would for that
-  day. That's never short of a threshold, or after the threshold's last day.
+- No two games are served on one day. A match serves the first ban in the queue that reaches it.
+- A threshold is reached at its own count and at each repeat after it, up to its last day, and at no
+  other count. Where several are reached, the ban is the longest of theirs.
+- An amnesty changes no ban, and no other competition's cautions.
+- A rescission takes the games asked for, or all that are owed if that's fewer, from just one ban.
+- A postponement moves or calls off its fixture, and changes nothing else.
+- A player's team on a day is that of their latest transfer up to then.
 
-It's also proved that a player's team on a day is that of their latest transfer up to then.
+The proofs go by way of standings.stet, courses.stet and prospects.stet, which say what a record, a
+replay and a forecast mean. You needn't read those to judge the rules in proved.stet.
 
-Only tested, against examples and a day-by-day model on generated seasons: which matches a record is
-given and in what order, moving a postponed fixture, which count reaches a threshold, the length and
-reach of a card's ban, the return fixture, and the match that a warning is about. Reading the file,
-refusing contradictions and wording the report are tested by examples. A season of 25,000 players and
-19,000 fixtures takes under a second.
+**Where the proofs stop.** They begin at a `Season` and end at the statuses, and they say nothing of
+a call that's refused or panics. So these are only tested:
+
+| Only tested | How |
+|-|-|
+| That a sound season is accepted, and which conflict refuses an unsound one | Generated seasons, as they are and with one impossible card, rescission or fixture |
+| That each entry reaches the `Season`, and each rescission is applied just once; the games with "no fixture yet"; that a forecast lists every playable or postponed match before the return; that no warning is listed twice | A day-by-day model on generated seasons, with two players, four teams, three competitions, up to three thresholds in each, and several fixtures a day (src/model.tests) |
+| The printed reports | Every line, against a plain wording of the same generated seasons (src/wording.tests), and the layout by examples |
+| Reading the file, its messages, the options and today's date | Examples, and a script that runs the built program |
+
+A record also checks, on every call, that it's given its matches in date order. A season of 25,000
+players and 19,000 fixtures takes under a second.
