@@ -40,6 +40,8 @@ The spec is silent on these. Each says what the program does until the owner dec
   earlier one. Reports for past days use the calendar as it is now.
 - A ban never expires. Games that no fixture reaches stay owed, and are shown as "no fixture yet".
 - A forecast follows later transfers and amnesties, but not later cards or rescissions.
+- A forecast lists a postponed match on the date that it was to be played, before any match that's
+  played that day. Several that were to be played on one day are in the order that they were entered.
 - A warning is about the next match of that competition that the player can play. If there's none, a
   player with yellows in it is still listed if one more on the report's day would ban them.
 - A rescission has to be dated after the match that earned its ban.

@@ -75,3 +75,12 @@ test "with no match left, a warning stands until the day of an amnesty" {
   expect for_ana(season, 27).warnings() == ["League unscheduled"]
   expect for_ana(season, 28).warnings() == []
 }
+
+test "a match that's called off on the day of the return is shown, whichever was entered first" {
+  var season = small_season()
+  season.add_card("L2", "Ana", :red)
+  season.add_fixture("X12", january(12), "Cup", "Rovers", "City")
+  (called_off, played) = each(("C12", "X12"), ("X12", "C12"))
+  season.postpone(called_off)
+  expect for_ana(season, 3).outline() == ["L9 banned", "{called_off} postponed", "{played} free"]
+}

@@ -309,14 +309,10 @@ fn check_forecast(ending: State, today: Int, status: Status) {
   expect free.map(next => next.fixture.id)
     == ending.played.filter(tie => today <= tie.day <= (back?.day else tie.day)).map(tie => tie.id)
 
-  // Nothing says whether a match that's called off on the day of the return comes before it.
-  called_off = status.forecast.matches.filter(next => {
-    next.availability is :postponed and next.fixture.date != back.map(tie => date_of(tie.day))
-  })
-
+  called_off = status.forecast.matches.filter(next => next.availability is :postponed)
   expect called_off.map(next => next.fixture.id)
     == ending.called_off
-      .filter(tie => today <= tie.day < (back?.day else tie.day + 1))
+      .filter(tie => today <= tie.day <= (back?.day else tie.day))
       .map(tie => tie.id)
 }
 

@@ -212,10 +212,12 @@ pub fn Calendar.events_of(self, player: Player) -> List<Event> {
   claim every event: Event { result.has(event) == @concerns(player, event) }
   claim is_in_order(result)
 
-  var events = player.rescissions.map(rescission => Event.rescission(rescission))
+  var events = @fixture_events(player)
   events.append(@amnesty_events())
-  events.append(@fixture_events(player))
-  events.sort_by(event => event.when())
+  events.append(player.rescissions.map(rescission => Event.rescission(rescission)))
+
+  // A match that's called off comes before one that's played that day, whichever was entered first.
+  events.sort_by(event => (event.when(), event is :fixture(fixture) and not fixture.is_postponed))
   events
 }
 
@@ -231,7 +233,12 @@ fn Calendar.amnesty_events(self) -> List<Event> {
         == (event is :amnesty(date, done) and @grants(done, date) and not _rest.has(done))
     }
 
-    events.append(competition.amnesties.map(date => Event.amnesty(date, name)))
+    spec before = events
+    for at, date in competition.amnesties {
+      invariant events == before + competition.amnesties[..at].map(day => Event.amnesty(day, name))
+
+      events.push(:amnesty(date, name))
+    }
   }
 
   events
