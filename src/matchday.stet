@@ -48,6 +48,9 @@ pub fn statuses(season: Season, day: Date) -> List<Status> {
 
   calendar = Calendar(season)
   all = season.players.map((_, player) => status_of(calendar, player, day))
+
+  // Each status is the one that `status_of` vouched for. Without this, the proof takes a long
+  // search.
   prove every at, player in season.players.values() {
     calendar.events_of(player) returns _
       and all[at].follows(calendar, player, calendar.events_of(player), day)
