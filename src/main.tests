@@ -131,6 +131,14 @@ test "a season that contradicts itself says how" with scenarios {
   })
 }
 
+test "a rescission that's entered twice is refused" with scenarios {
+  line = "rescind 2027-01-06, L4, Ana Ruiz, red, 1 game"
+  with_example(() => {
+    expect run_command("- --on 2027-01-16", input: "{example.utf8_lossy()}{line}")
+      == refusing(1, "line 55: Ana Ruiz already has a rescission of that ban on 2027-01-06")
+  })
+}
+
 test "the first and last dates, and the longest ban, are reported like any others" with scenarios {
   season = """
     competition League
