@@ -26,6 +26,7 @@ The spec is silent on these. Each says what the program does until the owner dec
    competition would ban them.
 7. With no more cards, rescissions or changes to the calendar, a player misses just the matches that
    were forecast, and is back for the one that was named.
+8. A line that's entered twice in a row is refused, or changes nothing.
 
 ## Other rules
 - Two yellows in a match are a sending-off, and neither counts toward a threshold. Entering `yellow`
@@ -44,7 +45,8 @@ The spec is silent on these. Each says what the program does until the owner dec
   played that day. Several that were to be played on one day are in the order that they were entered.
 - A warning is about the next match of that competition that the player can play. If there's none, a
   player with yellows in it is still listed if one more on the report's day would ban them.
-- A rescission has to be dated after the match that earned its ban.
+- A rescission has to be dated after the match that earned its ban. A second one of the same ban on
+  the same day is refused. Those on different days add up.
 - A season is refused, whatever day is asked for, if a team plays twice in a day, a card is in a
   postponed match or for a player of neither team, or a rescission names no ban.
 - Names and ids ignore case, and in a file they can't contain commas. Two players can't share a name.

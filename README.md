@@ -50,7 +50,7 @@ before you use it. Otherwise the dates decide, and not the order of the lines.
 | `card L4, Ana Ruiz, red` | `yellow`, `second yellow` or `red`. |
 | `postpone L4, 2027-02-10` | Leave out the date if there isn't one yet. |
 | `transfer 2027-02-20, Ana Ruiz, City` | Yellows and bans move with the player. |
-| `rescind 2027-02-12, L4, Ana Ruiz, red` | Lifts what's still owed of that ban. Add `, 1 game` to shorten it instead. |
+| `rescind 2027-02-12, L4, Ana Ruiz, red` | Lifts what's still owed of that ban. Add `, 1 game` to take just one game off. |
 
 ## The library
 Build a `Season` (src/seasons.stet), or read one with `season_file.parse`. `matchday.statuses` gives

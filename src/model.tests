@@ -5,7 +5,7 @@ import time { Date }
 import ./competitions { Cause, Threshold }
 import ./matchday { Status }
 import ./players { Card, Rescission }
-import ./seasons { Season }
+import ./seasons { Refusal, Season }
 import ./timelines { Conflict }
 
 type Contest = league | cup | europe
@@ -389,7 +389,7 @@ test "a card in any match that the player didn't play in refuses the season" (
   }
 }
 
-test "a rescission is accepted only for a ban from an earlier day" (
+test "a rescission is accepted only for a ban from an earlier day, and once a day" (
   world: World,
   today: EarlyDay,
   person: Person,
@@ -398,11 +398,21 @@ test "a rescission is accepted only for a ban from an earlier day" (
 ) {
   set_time_limit(120s)
   season = season_of(world)
-  sentences = world.ending(person).sentences
+  State { sentences, appeals, .. } = world.ending(person)
   for number in 0..world.days.size {
     for tie in world.ties_on(number) {
       date = date_of(if is_same_day { number } else { number + 1 })
       var appealed = copy season
+      is_repeat = appeals.any(((day, sentence, _)) => {
+        date_of(day) == date and sentence.tie == tie and sentence.cause == cause
+      })
+
+      if is_repeat {
+        refusal = Refusal.two_rescissions(person.name, date)
+        expect appealed.add_rescission(date, tie.id, person.name, cause) fails refusal
+        continue
+      }
+
       appealed.add_rescission(date, tie.id, person.name, cause)
       asked = Rescission { date, fixture: tie.id, cause }
       has_ban = not is_same_day and sentences.any(each => each.tie == tie and each.cause == cause)

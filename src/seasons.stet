@@ -17,6 +17,7 @@ pub type Refusal =
   | repeated_yellow(player: Text)
   | sent_off_twice(player: Text)
   | two_transfers(player: Text, Date)
+  | two_rescissions(player: Text, Date)
 
 pub Refusal is Shown {
   fn text(self) -> Text {
@@ -29,6 +30,7 @@ pub Refusal is Shown {
         "{player} already has a yellow in that match, so another is a \"second yellow\""
       :sent_off_twice(player) => "{player} was already sent off in that match"
       :two_transfers(player, date) => "{player} already has a transfer on {date}"
+      :two_rescissions(player, date) => "{player} already has a rescission of that ban on {date}"
     }
   }
 }
@@ -168,7 +170,7 @@ pub fn Season.add_transfer(edit self, date: Date, player: Str, team: Str) {
 }
 
 // At the start of a day, lifts what's still owed of the ban that a player earned in a fixture, or
-// at most `games` of it.
+// at most `games` of it. A ban can have one rescission a day, so that a repeat can't lift more.
 pub fn Season.add_rescission(
   edit self,
   date: Date,
@@ -178,5 +180,10 @@ pub fn Season.add_rescission(
   games: Games? = none,
 ) {
   rescission = Rescission { date, fixture: @fixture(fixture).id, cause, games }
-  find(edit @players, :player, player).rescissions.push(rescission)
+  edit banned = find(edit @players, :player, player)
+  if banned.rescissions.any(other => Rescission { ..other, games } == rescission) {
+    fail Refusal.two_rescissions(banned.name, date)
+  }
+
+  banned.rescissions.push(rescission)
 }

@@ -13,6 +13,7 @@ test "a refused entry changes nothing" {
   season.add_card("L2", "Ana", :yellow)
   season.add_card("L2", "Ana", :red)
   season.add_transfer(january(5), "Ana", "City")
+  season.add_rescission(january(5), "L2", "Ana", :red, 1)
   before = copy season
 
   expect season.add_competition(" ") fails :blank_name(:competition)
@@ -24,7 +25,25 @@ test "a refused entry changes nothing" {
   expect season.add_card("l2", "Ana", :yellow) fails :repeated_yellow("Ana")
   expect season.add_card("L2", "Ana", each(:red, :second_yellow)) fails :sent_off_twice("Ana")
   expect season.add_transfer(january(5), "Ana", "Town") fails :two_transfers("Ana", _)
+  expect season.add_rescission(
+    january(5),
+    "l2",
+    "Ana",
+    :red,
+    each(1, 2, none),
+  ) fails :two_rescissions("Ana", _)
   expect season == before
+}
+
+test "rescissions on other days, or of other bans, are all kept" {
+  var season = small_season()
+  for day in [10, 11] {
+    for id in ["L2", "L9"] {
+      for cause in Cause.all { season.add_rescission(january(day), id, "Ana", cause, 1) }
+    }
+  }
+
+  expect season.player("Ana").rescissions.size == 12
 }
 
 test "a postponed fixture can be given a new date later" {
