@@ -139,6 +139,13 @@ test "a rescission that's entered twice is refused" with scenarios {
   })
 }
 
+test "a season whose lines end in CR alone gives the same news" with scenarios {
+  with_example(() => {
+    expect run_command("- --on 2027-01-09", input: example.utf8_lossy().replace("\n", "\r"))
+      == run_command("season --on 2027-01-09")
+  })
+}
+
 test "the first and last dates, and the longest ban, are reported like any others" with scenarios {
   season = """
     competition League
