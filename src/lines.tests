@@ -4,7 +4,7 @@ import ./competitions { Cause }
 import ./helpers { january }
 import ./matchday { Status }
 import ./players { Card, Dismissal }
-import ./season_file { Keyword }
+import ./season_file { BadLine, Keyword }
 
 // There's a League ban of three games for each cause, and both players are free for the Cup.
 const opening = """
@@ -95,4 +95,41 @@ test "a line that's entered twice is refused, or changes nobody's status" (
       expect twice == once
     }
   }
+}
+
+// Everything that Unicode says has to end a line.
+table Ending          | text: Str {
+  lf                  | "\n"
+  cr_lf               | "\r\n"
+  cr                  | "\r"
+  vertical_tab        | "\u{b}"
+  form_feed           | "\u{c}"
+  next_line           | "\u{85}"
+  line_separator      | "\u{2028}"
+  paragraph_separator | "\u{2029}"
+}
+
+// How one entry is written: its ending, and that of a comment before it, if it has one.
+data Layout { comment: Ending?, ending: Ending }
+
+test "no comment or line ending hides an entry, or upsets the line numbers" (
+  earlier: Earlier,
+  layouts: [Layout; 7],
+) {
+  plain = season_text(earlier)
+  var text = "", count = 0
+  for at, line in plain.lines() {
+    layout = layouts[at % layouts.size]
+    if layout.comment is some(ending) {
+      text.add("# card F3, Bo, red{ending.text}")
+      count += 1
+    }
+
+    text.add("{line}{layout.ending.text}")
+    count += 1
+  }
+
+  expect season_file.parse(text) == season_file.parse(plain)
+  mistake = BadLine { number: count + 1, problem: :unknown_keyword("goal") }
+  expect season_file.parse("{text}goal") fails mistake
 }
