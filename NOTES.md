@@ -49,4 +49,5 @@ The spec is silent on these. Each says what the program does until the owner dec
   the same day is refused. Those on different days add up.
 - A season is refused, whatever day is asked for, if a team plays twice in a day, a card is in a
   postponed match or for a player of neither team, or a rescission names no ban.
+- A line of a file ends at LF, CR LF, CR or any other of Unicode's line breaks.
 - Names and ids ignore case, and in a file they can't contain commas. Two players can't share a name.

@@ -46,7 +46,7 @@ pub BadLine is Shown {
 
 pub fn parse(text: Str) -> Season fails BadLine {
   var season = Season()
-  for index, raw in text.trim_prefix("\u{feff}").lines() {
+  for index, raw in lines_of(text) {
     line = unicode.trim(raw)
     if line.is_empty() or line.starts_with("#") { continue }
     enter(edit season, line) catch e {
@@ -60,6 +60,16 @@ pub fn parse(text: Str) -> Season fails BadLine {
   }
 
   season
+}
+
+// Whatever an editor may show as a line break ends a line, or a comment could hide what follows it.
+fn lines_of(text: Str) -> List<Text> {
+  var plain: Text = text
+  for ending in ["\r\n", "\r", "\u{b}", "\u{c}", "\u{85}", "\u{2028}", "\u{2029}"] {
+    plain = plain.replace(ending, "\n")
+  }
+
+  plain.lines().map(line => copy line)
 }
 
 fn enter(edit season: Season, line: Str) {
