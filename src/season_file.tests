@@ -60,6 +60,11 @@ test "case, spacing, CR LF and a byte-order mark don't matter" {
     == parse("{small}\ncard L2, Ana, red")
 }
 
+test "files can be joined, even if each begins with a byte-order mark" {
+  cards = each("card L2, Ana, red", "# Cards\ncard L2, Ana, red")
+  expect parse("\u{feff}{small}\n\u{feff}{cards}") == parse("{small}\n{cards}")
+}
+
 fn complaint(line: Str) -> Text {
   _ = parse("{small}\n{line}") catch e { return "{e}".trim_prefix("line 14: ") }
   "accepted"
