@@ -47,7 +47,7 @@ pub BadLine is Shown {
 pub fn parse(text: Str) -> Season fails BadLine {
   var season = Season()
   for index, raw in lines_of(text) {
-    line = unicode.trim(raw)
+    line = unicode.trim(raw.trim_prefix("\u{feff}"))  // A joined file keeps its byte-order mark.
     if line.is_empty() or line.starts_with("#") { continue }
     enter(edit season, line) catch e {
       problem = match e {
