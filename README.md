@@ -53,14 +53,14 @@ before you use it. Otherwise the dates decide, and not the order of the lines.
 | `rescind 2027-02-12, L4, Ana Ruiz, red` | Lifts what's still owed of that ban. Add `, 1 game` to take just one game off. |
 
 ## The library
-Build a `Season` (src/seasons.stet), or read one with `season_file.parse`. `matchday.statuses` gives
-each player's record and forecast as data, and src/reports.stet words them. None of it reads a file
-or the clock.
+Add it to your project with `stet add DIR fan/who_misses`, where DIR is this folder. Build a
+`Season`, or read one with `parse`. `statuses` gives each player's record and forecast as data, and
+`team_news` and `player_record` word them. None of it reads a file or the clock.
+[who_misses.stet](who_misses.stet) lists all that you can use.
 
 ```stet
+import fan/who_misses { Season }
 import time { Date }
-import ./matchday
-import ./seasons { Season }
 
 fn date(text: Str) -> Date { Date.parse(text) else panic("that's a date") }
 
@@ -75,14 +75,14 @@ test "a red card rules Ana out of the next match" {
   season.add_card("L1", "Ana", :red)
 
   today = date("2027-01-09")
-  ana = matchday.statuses(season, today)[0]
+  ana = who_misses.statuses(season, today)[0]
   expect ana.forecast.is_out_on(today)
   expect ana.forecast.return_match()?.fixture.id == "L3"
 }
 ```
 
 ## What's proved, and what's tested
-**Proved of what `matchday.statuses` returns,** for every season that it accepts, every player and
+**Proved of what `statuses` returns,** for every season that it accepts, every player and
 every day (src/proved.stet):
 - A player is out exactly when their team of that day plays, and they owe a game of an earlier ban
   that reaches the competition. Later records have a game served on just those days.

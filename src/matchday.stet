@@ -14,7 +14,7 @@ import ./timelines { Calendar, Event }
 pub data Status { player: Text, team: Text, record: Record, forecast: Forecast }
 
 // Whether this is the status that the player's timeline gives on that day.
-pub spec fn Status.follows(
+internal spec fn Status.follows(
   self,
   calendar: Calendar,
   player: Player,

@@ -19,7 +19,7 @@ pub type Ban {
 }
   claim @imposed == @served + @rescinded + @owed
 
-pub spec fn Ban.debt(self) -> Debt {
+internal spec fn Ban.debt(self) -> Debt {
   Debt {
     cause: @cause,
     earned_in: @earned_in,
@@ -68,7 +68,7 @@ pub type Record {
     }
   }
 
-pub spec fn Record.standing(self) -> Standing {
+internal spec fn Record.standing(self) -> Standing {
   Standing {
     debts: @bans.map(ban => ban.debt()),
     missed: @absences.map(absence => absence.fixture),

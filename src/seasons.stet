@@ -66,21 +66,22 @@ fn find<T>(named: Map<Text, T>, kind: Kind, name: Str) -> edit T fails Refusal {
   named.get(unicode.name_key(name)) else fail Refusal.unknown(kind, name)
 }
 
-pub fn Season.team(self, name: Str) -> Str { find(@teams, :team, name) }
-pub fn Season.player(self, name: Str) -> read Player { find(@players, :player, name) }
-pub fn Season.fixture(self, id: Str) -> read Fixture { find(@fixtures, :fixture, id) }
+pub fn Season.team(self, name: Str) -> Str fails Refusal { find(@teams, :team, name) }
+pub fn Season.player(self, name: Str) -> read Player fails Refusal { find(@players, :player, name) }
+pub fn Season.fixture(self, id: Str) -> read Fixture fails Refusal { find(@fixtures, :fixture, id) }
 
 // Adds a competition with no thresholds, in which a sending-off costs one of its own games.
-pub fn Season.add_competition(edit self, name: Str) {
+pub fn Season.add_competition(edit self, name: Str) fails Refusal {
   key = unused_key(@competitions, :competition, name)
   @competitions[key] = Competition { name }
 }
 
-pub fn Season.add_threshold(edit self, competition: Str, threshold: Threshold) {
+pub fn Season.add_threshold(edit self, competition: Str, threshold: Threshold) fails Refusal {
   find(edit @competitions, :competition, competition).thresholds.push(threshold)
 }
 
-pub fn Season.set_dismissal(edit self, competition: Str, dismissal: Dismissal, games: Games) {
+pub fn Season.set_dismissal(edit self, competition: Str, dismissal: Dismissal, games: Games)
+    fails Refusal {
   edit rules = find(edit @competitions, :competition, competition)
   match dismissal {
     :second_yellow => rules.second_yellow_games = games
@@ -89,28 +90,29 @@ pub fn Season.set_dismissal(edit self, competition: Str, dismissal: Dismissal, g
 }
 
 // Has the competition's bans with this cause served in `other` too.
-pub fn Season.add_reach(edit self, competition: Str, cause: Cause, other: Str) {
+pub fn Season.add_reach(edit self, competition: Str, cause: Cause, other: Str) fails Refusal {
   reach = Reach { cause, competition: find(@competitions, :competition, other).name }
   find(edit @competitions, :competition, competition).reaches.push(reach)
 }
 
 // Clears the competition's cautions at the start of a day.
-pub fn Season.add_amnesty(edit self, competition: Str, date: Date) {
+pub fn Season.add_amnesty(edit self, competition: Str, date: Date) fails Refusal {
   find(edit @competitions, :competition, competition).amnesties.push(date)
 }
 
-pub fn Season.add_team(edit self, name: Str) {
+pub fn Season.add_team(edit self, name: Str) fails Refusal {
   key = unused_key(@teams, :team, name)
   @teams[key] = name
 }
 
 // Adds a player, with the team that they're with until their first transfer.
-pub fn Season.add_player(edit self, name: Str, team: Str) {
+pub fn Season.add_player(edit self, name: Str, team: Str) fails Refusal {
   key = unused_key(@players, :player, name)
   @players[key] = Player { name, first_team: @team(team) }
 }
 
-pub fn Season.add_fixture(edit self, id: Str, date: Date, competition: Str, home: Str, away: Str) {
+pub fn Season.add_fixture(edit self, id: Str, date: Date, competition: Str, home: Str, away: Str)
+    fails Refusal {
   key = unused_key(@fixtures, :fixture, id)
   fixture = Fixture {
     id,
@@ -125,7 +127,7 @@ pub fn Season.add_fixture(edit self, id: Str, date: Date, competition: Str, home
 }
 
 // Moves a fixture to a new date, or calls it off until it has one.
-pub fn Season.postpone(edit self, id: Str, new_date: Date? = none) {
+pub fn Season.postpone(edit self, id: Str, new_date: Date? = none) fails Refusal {
   spec key = unicode.name_key(id)
   claim succeeds == (old @fixtures).has(key)
   claim if (old @fixtures).get(key) is some(planned) {
@@ -147,7 +149,7 @@ pub fn Season.postpone(edit self, id: Str, new_date: Date? = none) {
 }
 
 // A second yellow stands for both yellows, so the first needn't be added.
-pub fn Season.add_card(edit self, fixture: Str, player: Str, card: Card) {
+pub fn Season.add_card(edit self, fixture: Str, player: Str, card: Card) fails Refusal {
   id = @fixture(fixture).id
   edit booked = find(edit @players, :player, player)
   booking = (booked.bookings.get(id) else Booking {}).adding(card) else {
@@ -159,7 +161,7 @@ pub fn Season.add_card(edit self, fixture: Str, player: Str, card: Card) {
 }
 
 // Moves a player at the start of a day, along with their cautions and bans.
-pub fn Season.add_transfer(edit self, date: Date, player: Str, team: Str) {
+pub fn Season.add_transfer(edit self, date: Date, player: Str, team: Str) fails Refusal {
   transfer = Transfer { date, team: @team(team) }
   edit moving = find(edit @players, :player, player)
   if moving.transfers.any(other => other.date == date) {
@@ -178,7 +180,7 @@ pub fn Season.add_rescission(
   player: Str,
   cause: Cause,
   games: Games? = none,
-) {
+) fails Refusal {
   rescission = Rescission { date, fixture: @fixture(fixture).id, cause, games }
   edit banned = find(edit @players, :player, player)
   if banned.rescissions.any(other => Rescission { ..other, games } == rescission) {
