@@ -5,7 +5,7 @@ today, when each should return, and who is one booking away. It's a Stet library
 command.
 
 ## The command
-Build it with `stet release -o out/who-misses`.
+Build it with `stet release`.
 
     $ out/who-misses examples/season.txt --on 2027-01-09
     Saturday 9 January 2027

@@ -2,6 +2,10 @@
 # Runs the built program, $PROGRAM, against the real clock and time zone.
 set -e
 
+work=$(mktemp -d)
+trap 'rm -rf "$work"' EXIT
+cd "$work"
+
 cat > season <<'END'
 competition League
 team Rovers

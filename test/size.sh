@@ -3,6 +3,10 @@
 # 25,000 players, 19,000 fixtures and 38,000 cards.
 set -e
 
+work=$(mktemp -d)
+trap 'rm -rf "$work"' EXIT
+cd "$work"
+
 awk 'BEGIN {
   for (league = 0; league < 50; league++) {
     print "competition L" league

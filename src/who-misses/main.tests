@@ -2,7 +2,7 @@
 
 import server/scenarios { CommandResult, run_command }
 
-const example: [u8] = embed "../examples/season.txt"
+const example: [u8] = embed "../../examples/season.txt"
 
 fn with_example(scene: fn()) {
   files: [(Str, [u8])] = [("season", example), ("latin1", [u8(0xe9)])]

@@ -4,10 +4,8 @@ import cli
 import io
 import system
 import time { Date }
+import who_misses
 import zone
-import ./matchday
-import ./reports
-import ./season_file
 
 // Says who is suspended on match day, when they return, and who is one booking away.
 data Options {
@@ -22,12 +20,12 @@ Options is cli.Cli {
 }
 
 fn report(text: Str, day: Date, options: Options) -> Text {
-  season = season_file.parse(text)
-  var statuses = matchday.statuses(season, day)
+  season = who_misses.parse(text)
+  var statuses = who_misses.statuses(season, day)
   if options.player is some(name) {
     player = season.player(name).name
     status = statuses.first_where(each => each.player == player) else panic("everyone has a status")
-    return reports.player_record(status, day)
+    return who_misses.player_record(status, day)
   }
 
   if options.team is some(name) {
@@ -35,7 +33,7 @@ fn report(text: Str, day: Date, options: Options) -> Text {
     statuses.retain(status => status.team == team)
   }
 
-  reports.team_news(statuses, day)
+  who_misses.team_news(statuses, day)
 }
 
 fn today() -> Date { zone.local(system.time_zone()).to_local(Clock.now()).date }
