@@ -14,6 +14,14 @@ The spec is silent on these. Each says what the program does until the owner dec
 5. **What if a suspended player gets a card?** The season is refused, since a rule, a postponement
    or a rescission must be missing, and any report would be a guess.
 6. **Can a player be with a club and a national team at once?** No, with one team at a time.
+7. **Should a player be "one booking away" with no match to play in that competition?** They are, as
+   "no fixture yet", if one more yellow on the report's day would ban them. So they stay listed after
+   their team is knocked out or they move abroad, until an amnesty. They're also listed if they're
+   banned until after the next amnesty, when the warning can't come true.
+8. **What happens to the cards of an abandoned match?** With `postpone` and no date, the season is
+   refused. With a new date, the cards move with the match, so their bans start only after the replay.
+9. **Should a rescission of more games than are owed be refused?** It lifts what's owed, even if
+   that's nothing. So one whose date is mistyped as after the ban's end changes nothing, unremarked.
 
 ## Rules that must always hold
 1. Games imposed always equal games served, rescinded and still owed.
@@ -43,11 +51,14 @@ The spec is silent on these. Each says what the program does until the owner dec
 - A forecast follows later transfers and amnesties, but not later cards or rescissions.
 - A forecast lists a postponed match on the date that it was to be played, before any match that's
   played that day. Several that were to be played on one day are in the order that they were entered.
+  Once it has a new date, it's listed only there.
 - A warning is about the next match of that competition that the player can play. If there's none, a
   player with yellows in it is still listed if one more on the report's day would ban them.
 - A rescission has to be dated after the match that earned its ban. A second one of the same ban on
   the same day is refused. Those on different days add up.
 - A season is refused, whatever day is asked for, if a team plays twice in a day, a card is in a
-  postponed match or for a player of neither team, or a rescission names no ban.
+  postponed match with no new date or for a player of neither team, or a rescission names no ban.
 - A line of a file ends at LF, CR LF, CR or any other of Unicode's line breaks.
 - Names and ids ignore case, and in a file they can't contain commas. Two players can't share a name.
+  Turkish İ and ı aren't paired with i and I, so "KASIMPAŞA" isn't "Kasımpaşa".
+- Team news is in order of team and then name, with accented letters after z.

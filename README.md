@@ -34,7 +34,8 @@ the season or an unknown name, and 2 for a bad option or a failure to read or wr
 
 ## The season file
 Each line is a keyword and then fields between commas, and `#` begins a comment line. Add a name
-before you use it. Otherwise the dates decide, and not the order of the lines.
+before you use it. Otherwise the dates decide, and not the order of the lines, except that a later
+`postpone` of the same fixture, or `dismissal` for the same card, replaces the earlier one.
 [examples/season.txt](examples/season.txt) is a whole one.
 
 | Line | Meaning |
@@ -121,7 +122,9 @@ a call that's refused or panics. So these are only tested:
 | That a sound season is accepted, and which conflict refuses an unsound one | Generated seasons, as they are and with one impossible card, rescission or fixture |
 | That each entry reaches the `Season`, and each rescission is applied just once; the games with "no fixture yet"; that a forecast lists every playable or postponed match before the return; that no warning is listed twice | A day-by-day model on generated seasons, with two players, four teams, three competitions, up to three thresholds in each, and several fixtures a day (src/model.tests) |
 | The printed reports | Every line, against a plain wording of the same generated seasons (src/wording.tests), and the layout by examples |
+| That a repeated line never counts twice, and that no comment or line ending hides an entry | Generated lines of every kind (src/lines.tests) |
 | Reading the file, its messages, the options and today's date | Examples, and a script that runs the built program |
+| That another project can use the library | A script that adds it to one, and runs the example above |
 
 A record also checks, on every call, that it's given its matches in date order. A season of 25,000
 players and 19,000 fixtures takes under a second.
